@@ -1,0 +1,21 @@
+# Notes
+
+## Open questions
+- **Which NaNs does "the identical bit pattern" cover?** We take it to mean all of them. But Stet's
+  F64 and F32 have only one NaN, and `from_bits` drops any other's sign and payload before this
+  package could see it. So the package also takes and returns bit patterns, as u64 and u32, and
+  those keep every NaN. If stored bytes hold a NaN that an F64 or an F32 would change, asking for
+  that type fails.
+- **Should damage be detected?** The spec doesn't ask for a checksum, so there's none. Bytes that
+  are cut short or impossible are refused, but a flipped bit can give wrong floats.
+
+## Rules that always hold
+1. Every float comes back with the bits that it went in with, including negative zero, the
+   infinities and every NaN.
+2. A value is stored as an integer only after that integer has been turned back into the same bits.
+3. Each block takes the smallest method that was tried, so my data never grows by more than its
+   headers.
+4. The report says what's really in the bytes.
+5. No input crashes or hangs my program, whether it's odd floats or damaged bytes.
+
+## Other rules
