@@ -1,0 +1,47 @@
+// The kinds of float that can be stored. The rest of the package only sees their bit patterns, each
+// in a u64, and so it can't change a NaN by accident.
+
+must not panic
+
+pub type Precision = single | double
+
+// Returns the number of bits in a float.
+pub inline fn Precision.width(self) -> Int {
+  if self is :single { 32 } else { 64 }
+}
+
+// Returns the number of bytes in a float.
+pub inline fn Precision.size(self) -> Int { @width() / 8 }
+
+pub trait Value: Plain + Copy {
+  const precision: Precision
+
+  pattern(self) -> u64
+
+  // A single-precision float only uses the low 32 bits.
+  from_pattern(pattern: u64) -> Self
+}
+
+pub F64 is Value {
+  precision = :double
+  fn pattern(self) -> u64 { @bits() }
+  fn from_pattern(pattern: u64) -> F64 { F64.from_bits(pattern) }
+}
+
+pub F32 is Value {
+  precision = :single
+  fn pattern(self) -> u64 { @bits() }
+  fn from_pattern(pattern: u64) -> F32 { F32.from_bits(u32.wrap(pattern)) }
+}
+
+pub u64 is Value {
+  precision = :double
+  fn pattern(self) -> u64 { self }
+  fn from_pattern(pattern: u64) -> u64 { pattern }
+}
+
+pub u32 is Value {
+  precision = :single
+  fn pattern(self) -> u64 { self }
+  fn from_pattern(pattern: u64) -> u32 { u32.wrap(pattern) }
+}
