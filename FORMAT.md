@@ -9,12 +9,26 @@ Numbers of several bytes are little-endian.
 | The rest | A block for each 1,024 floats, and one for any that are left over |
 
 ## A block
-A block's method turns each float into a *code*, and all of its codes have the same width.
+A block's method turns each float into a *code*, and all of its codes have the same width. A float
+that its code doesn't give back is an *exception*, and replaces whatever its code gives.
 
 | Bytes | Field |
 |-|-|
 | 1 | The method's number |
+| It depends | The method's parameters |
 | count × width / 8, rounded up | The codes, lowest bit first, padded with zeros |
+| 2 | The number of exceptions, which is at most the count |
+| 6 or 10 for each | An exception's position in the block, in 2 bytes, and then its bit pattern |
 
 ## Method 0: raw
-A code is the float's own bit pattern.
+It has no parameters, and a code is the float's own bit pattern.
+
+## Method 1: decimal
+| Bytes | Parameter |
+|-|-|
+| 1 | `places`, signed, from -22 to 22 |
+| 1 | The width of a code, up to 51 |
+| 8 | `base`, signed, of at most 15 digits |
+
+A code stands for the 64-bit float nearest to (base + code) / 10^places. For 32-bit floats, that's
+then rounded again. Ties go to even.

@@ -28,12 +28,15 @@ pub data Report { precision: Precision, blocks: List<BlockReport> }
 
 pub data BlockReport {
   method: Method,
-  count: Size,  // The number of floats.
-  bits_per_value: Int,
-  size: Int,  // In bytes, with the block's header.
+  count: Size,            // The number of floats.
+  bits_per_value: Int,    // Not counting the header or the exceptions.
+  exception_count: Size,  // The floats that the method couldn't hold, which are stored whole.
+  size: Int,              // In bytes, with the block's header.
 }
 
-pub type Method = raw
+pub type Method =
+  | raw
+  | decimal(Int)  // The number of decimal places. With -3, the integers count thousands.
 
 pub type Error =
   | unknown_format
@@ -102,13 +105,16 @@ pub fn inspect(bytes: [u8]) -> Report fails Error {
 fn describe(stored: Block) -> BlockReport {
   method: Method = match stored.method {
     :raw => :raw
+    :decimal(scale) => :decimal(scale.places)
   }
 
+  shape = stored.shape()
   BlockReport {
     method,
-    count: stored.codes.size,
-    bits_per_value: stored.width(),
-    size: stored.size(),
+    count: shape.count,
+    bits_per_value: shape.width,
+    exception_count: shape.exception_count,
+    size: shape.size(),
   }
 }
 

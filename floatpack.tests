@@ -26,6 +26,15 @@ fn noise(count: Size) -> List<u64> {
   List.filled_by(count, _ => rng.next())
 }
 
+// Decimals as they come from a file: by parsing, and not by the package's own arithmetic.
+fn typed(count: Size, low: Int, high: Int, places: Int) -> List<Text> {
+  var rng = random.new(2)
+  List.filled_by(count, _ => "{low + rng.below(high - low + 1)}e{-places}")
+}
+
+fn doubles(texts: [Text]) -> List<F64> { texts.map(text => text.to_float() else panic("{text}")) }
+fn singles(texts: [Text]) -> List<F32> { texts.map(text => text.to_f32() else panic("{text}")) }
+
 // Checks all that should be true of any input, and returns the blocks' reports.
 fn round_trip<T: Value>(values: [T]) -> List<BlockReport> {
   Compressed { bytes, report } = compress(values)
@@ -39,18 +48,18 @@ fn round_trip<T: Value>(values: [T]) -> List<BlockReport> {
 }
 
 test "a raw block, worked by hand" {
-  expect compress([F32(1.0)]).bytes == ['F', 'P', 1, 4, 1, 0, 0x00, 0x00, 0x80, 0x3f]
+  expect compress([F32(1.0)]).bytes == ['F', 'P', 1, 4, 1, 0, 0x00, 0x00, 0x80, 0x3f, 0, 0]
   expect compress(List<F64>()).bytes == ['F', 'P', 1, 8, 0]
 }
 
-test "any floats come back" (doubles: List<F64>, singles: List<F32>) {
-  _ = round_trip(doubles)
-  _ = round_trip(singles)
+test "any floats come back" (wide: List<F64>, narrow: List<F32>) {
+  _ = round_trip(wide)
+  _ = round_trip(narrow)
 }
 
-test "any bit patterns come back" (doubles: List<u64>, singles: List<u32>) {
-  _ = round_trip(doubles)
-  _ = round_trip(singles)
+test "any bit patterns come back" (wide: List<u64>, narrow: List<u32>) {
+  _ = round_trip(wide)
+  _ = round_trip(narrow)
 }
 
 test "zeros, infinities and NaNs keep their bits" {
@@ -98,4 +107,62 @@ test "an impossible header is refused" {
 
 test "a count that the bytes can't back up allocates nothing" {
   expect decompress<F64>(concat([['F', 'P', 1, 8], [u8(0xff); 7], [0x7f]])) fails :truncated
+}
+
+// 2 places, 3 bits and a base of -2. The codes are 0, 7, 2 and 3, and -0.0 is at position 2.
+const decimal_sample: List<u8> = concat([
+  ['F', 'P', 1, 8, 4],
+  [1, 2, 3, 0xfe, 0xff, 0xff, 0xff, 0xff, 0xff, 0xff, 0xff],
+  [0b10_111_000, 0b011_0],
+  [1, 0, 2, 0, 0, 0, 0, 0, 0, 0, 0, 0x80],
+])
+
+test "a decimal block, worked by hand" {
+  values = [-0.02, 0.05, -0.0, 0.01]
+  expect compress(values).bytes == decimal_sample
+  expect round_trip(values) == [
+    BlockReport { method: :decimal(2), count: 4, bits_per_value: 3, exception_count: 1, size: 25 },
+  ]
+}
+
+test "decimals of up to 15 digits are all found, at every power of ten" {
+  for places in -22..=22 {
+    for largest in [999, 999_999_999_999_999] {
+      [found] = round_trip(doubles(typed(64, -largest, largest, places))) else panic("one block")
+      expect found.method == :decimal(places) and found.exception_count == 0
+    }
+
+    [found] = round_trip(singles(typed(64, -9999, 9999, places))) else panic("one block")
+    expect found.method == :decimal(places) and found.exception_count == 0
+  }
+}
+
+test "odd values among prices become exceptions, and cost the prices nothing" {
+  prices = typed(1000, 1000, 1255, 2)
+  wide = round_trip(odd_doubles[1..] + doubles(prices).map(price => price.bits()))
+  narrow = round_trip(odd_singles[1..] + singles(prices).map(price => price.bits()))
+  for found in wide + narrow {
+    expect found.method == :decimal(2) and found.bits_per_value == 8 and found.exception_count == 9
+  }
+}
+
+test "a float that's one step from a decimal isn't taken for it" {
+  values = doubles(typed(100, 1, 9, 1)) + [0.1 + 0.2, 0.3.nextafter(0.0)]
+  expect round_trip(values).map(each => (each.method, each.exception_count)) == [(:decimal(1), 2)]
+}
+
+test "each block finds its own power of ten" {
+  values = doubles(typed(1024, 0, 500, 3) + typed(1024, 0, 500, -6) + typed(50, 0, 500, 1))
+  expect round_trip(values).map(each => each.method) == [:decimal(3), :decimal(-6), :decimal(1)]
+}
+
+test "a decimal block that's impossible or cut short is refused" {
+  // The places at both ends, the width, the base, the exception count and a position.
+  for (at, byte) in [(6, 23), (6, 233), (7, 52), (15, 0x7f), (15, 0x80), (18, 5), (20, 4)] {
+    var bytes = copy decimal_sample
+    bytes[at] = u8(byte)
+    expect decompress<F64>(bytes) fails :bad_block(0)
+  }
+
+  for size in 0..decimal_sample.size { expect inspect(decimal_sample[..size]) fails :truncated }
 }

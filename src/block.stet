@@ -1,61 +1,149 @@
 // One block of floats, and its bytes. Its method turns each float into a number of a fixed width,
-// which is that float's code.
+// which is that float's code. A float that its code doesn't give back is listed as an exception.
 
 must not panic
 
 import cursor { Cursor }
+import ./decimal { Scale }
 import ./float { Precision }
-import ./layout { Count, Impossible, block_length }
+import ./layout { Count, Impossible, Shape, block_length }
 import ./packing { Width }
 
-pub type Method = raw
+pub type Method = raw | decimal(Scale)
 
-pub type Block { precision: Precision, pub readonly method: Method, pub readonly codes: List<u64> }
-  where codes.size <= block_length
+data Exception { position: u16, pattern: u64 }
 
-// Returns the smallest block that holds these bit patterns.
+pub type Block {
+  precision: Precision,
+  pub readonly method: Method,
+  codes: List<u64>,
+  exceptions: List<Exception>,
+}
+  where exceptions.size <= codes.size <= block_length
+    and exceptions.all(exception => exception.position < codes.size)
+
+// Returns the smallest block that holds these bit patterns. The earlier method wins a tie.
 pub fn smallest(patterns: [u64], precision: Precision) -> Block {
   require patterns.size <= block_length
 
-  Block { precision, method: :raw, codes: patterns }
+  var best = encode(patterns, precision, :raw)
+  if decimal.search(patterns, precision, best.size()) is some(scale) {
+    best = smaller(best, encode(patterns, precision, :decimal(scale)))
+  }
+
+  best
+}
+
+fn smaller(take first: Block, take second: Block) -> Block {
+  if second.size() < first.size() { second } else { first }
+}
+
+// A method only proposes codes. Each is then decoded, just as a reader will decode it.
+fn encode(patterns: [u64], precision: Precision, take method: Method) -> Block {
+  require patterns.size <= block_length
+
+  codes = method.codes(patterns, precision)
+  decoded = method.patterns(codes, precision)
+  var exceptions = List<Exception>()
+  for position, pattern in patterns {
+    if decoded[position] != pattern {
+      exceptions.push(Exception { position: u16(position), pattern })
+    }
+  }
+
+  Block { precision, method, codes, exceptions }
 }
 
 // Returns the bit patterns that the block holds.
-pub fn Block.patterns(self) -> List<u64> { @codes }
+pub fn Block.patterns(self) -> List<u64> {
+  var patterns = @method.patterns(@codes, @precision)
+  for exception in @exceptions { patterns[exception.position] = exception.pattern }
+  patterns
+}
 
-// Returns the number of bits in each code.
-pub fn Block.width(self) -> Width { @method.width(@precision) }
+pub fn Block.shape(self) -> Shape {
+  Shape {
+    precision: @precision,
+    count: @codes.size,
+    parameter_size: @method.parameter_size(),
+    width: @method.width(@precision),
+    exception_count: @exceptions.size,
+  }
+}
 
 // Returns the number of bytes that `write` appends.
-pub fn Block.size(self) -> Int { 1 + packing.size(@codes.size, @width()) }
+pub fn Block.size(self) -> Int { @shape().size() }
 
 pub fn Block.write(self, edit out: List<u8>) {
   @method.write(edit out)
-  packing.pack(@codes, @width(), edit out)
+  packing.pack(@codes, @method.width(@precision), edit out)
+  out.put_le16(u16(@exceptions.size))
+  for exception in @exceptions {
+    out.put_le16(exception.position)
+    out.extend(exception.pattern.le_bytes()[..@precision.size()])
+  }
 }
 
 pub fn read(edit input: Cursor, count: Count, precision: Precision) -> Block {
   method = read_method(edit input)
   width = method.width(precision)
   codes = packing.unpack(input.bytes(packing.size(count, width)), count, width)
-  Block { precision, method, codes }
+
+  exception_count = input.le16()
+  if exception_count > count { fail Impossible {} }
+  var exceptions = List<Exception>()
+  for _ in 0..exception_count {
+    position = input.le16()
+    if position >= count { fail Impossible {} }
+    pattern = if precision is :single { u64(input.le32()) } else { input.le64() }
+    exceptions.push(Exception { position, pattern })
+  }
+
+  Block { precision, method, codes, exceptions }
+}
+
+fn Method.codes(self, patterns: [u64], precision: Precision) -> List<u64> {
+  match self {
+    :raw => patterns
+    :decimal(scale) => scale.codes(patterns, precision)
+  }
+}
+
+fn Method.patterns(self, codes: [u64], precision: Precision) -> List<u64> {
+  match self {
+    :raw => codes
+    :decimal(scale) => scale.patterns(codes, precision)
+  }
 }
 
 fn Method.width(self, precision: Precision) -> Width {
   match self {
     :raw => precision.width()
+    :decimal(scale) => scale.width
+  }
+}
+
+fn Method.parameter_size(self) -> u8 {
+  match self {
+    :raw => 0
+    :decimal(_) => decimal.parameter_size
   }
 }
 
 fn Method.write(self, edit out: List<u8>) {
   match self {
     :raw => out.push(0)
+    :decimal(scale) => {
+      out.push(1)
+      scale.write(edit out)
+    }
   }
 }
 
 fn read_method(edit input: Cursor) -> Method {
   match input.u8() {
     0 => :raw
+    1 => :decimal(decimal.read(edit input))
     else => fail Impossible {}
   }
 }

@@ -13,6 +13,16 @@ pub inline fn Precision.width(self) -> Int {
 // Returns the number of bytes in a float.
 pub inline fn Precision.size(self) -> Int { @width() / 8 }
 
+// Returns the number that a bit pattern stands for. Every F32 is exact as an F64.
+pub inline fn Precision.value(self, pattern: u64) -> F64 {
+  if self is :single { F32.from_bits(u32.wrap(pattern)) } else { F64.from_bits(pattern) }
+}
+
+// Returns the bit pattern of the nearest float of this precision.
+pub inline fn Precision.pattern(self, value: F64) -> u64 {
+  if self is :single { F32(value).bits() } else { value.bits() }
+}
+
 pub trait Value: Plain + Copy {
   const precision: Precision
 
