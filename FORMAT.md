@@ -32,3 +32,15 @@ It has no parameters, and a code is the float's own bit pattern.
 
 A code stands for the 64-bit float nearest to (base + code) / 10^places. For 32-bit floats, that's
 then rounded again. Ties go to even.
+
+## Method 2: dictionary
+From its highest bit down, a float is a prefix of 1 to 16 bits, a suffix, and some zeros.
+
+| Bytes | Parameter |
+|-|-|
+| 1 | The width of an index, up to 4, and no more than a prefix's |
+| 1 | The width of a suffix |
+| 1 | The number of zeros, up to 48 |
+| 2 for each possible index | The prefixes |
+
+A code's high bits are the index of its prefix, and its low bits are the suffix.

@@ -36,7 +36,8 @@ pub data BlockReport {
 
 pub type Method =
   | raw
-  | decimal(Int)  // The number of decimal places. With -3, the integers count thousands.
+  | decimal(Int)     // The number of decimal places. With -3, the integers count thousands.
+  | dictionary(Int)  // The number of leading bits that are looked up.
 
 pub type Error =
   | unknown_format
@@ -103,12 +104,13 @@ pub fn inspect(bytes: [u8]) -> Report fails Error {
 }
 
 fn describe(stored: Block) -> BlockReport {
+  shape = stored.shape()
   method: Method = match stored.method {
     :raw => :raw
     :decimal(scale) => :decimal(scale.places)
+    :dictionary(entries) => :dictionary(entries.prefix_width(shape.precision))
   }
 
-  shape = stored.shape()
   BlockReport {
     method,
     count: shape.count,

@@ -166,3 +166,55 @@ test "a decimal block that's impossible or cut short is refused" {
 
   for size in 0..decimal_sample.size { expect inspect(decimal_sample[..size]) fails :truncated }
 }
+
+// A 1-bit index, a 4-bit suffix and 48 zeros, with the prefixes 0x7e0 and 0x010. The codes are
+// 0b0_0001, 0b0_1110, 0b1_0111, 0b0_1001 and 0b1_1000.
+const dictionary_sample: List<u8> = concat([
+  ['F', 'P', 1, 8, 5],
+  [2, 1, 4, 48, 0xe0, 0x07, 0x10, 0x00],
+  [0b110_00001, 0b1_10111_01, 0b1000_0100, 0b1],
+  [0, 0],
+])
+
+test "a dictionary block, worked by hand" {
+  patterns = [u64(0x7e01), 0x7e0e, 0x0107, 0x7e09, 0x0108].map(top => top << 48)
+  expect decompress<u64>(dictionary_sample) == patterns
+  expect compress(patterns).bytes == dictionary_sample
+}
+
+fn bell_curve(count: Size) -> List<F64> {
+  var rng = random.new(3)
+  List.filled_by(count, _ => rng.normal())
+}
+
+test "full-precision values take a dictionary, and rare prefixes become exceptions" {
+  values = bell_curve(1000).map(value => 1.0 + value.abs() / 10.0) + [1e300, -1e-300, F64.nan()]
+  expect round_trip(values).all(each => each.method is :dictionary(_) and each.bits_per_value <= 52)
+  expect round_trip(values)[0].exception_count >= 3
+
+  [narrow] = round_trip(bell_curve(1024).map(value => F32(value * 1e-30))) else panic("one block")
+  expect narrow.method is :dictionary(_) and narrow.size < 1024 * 29 / 8
+}
+
+test "low bits that are always zero aren't stored" {
+  expect round_trip(List.filled(1024, F64.nan())).map(each => each.size) == [8]
+  expect round_trip(bell_curve(1024).map(value => F64(F32(value))))[0].size < 1024 * 29 / 8
+}
+
+test "noise is stored raw, and grows by three bytes a block" {
+  expect round_trip(noise(2048)).all(each => each.method == :raw and each.size == 8192 + 3)
+}
+
+test "a dictionary block that's impossible or cut short is refused" {
+  // The index's width, prefixes of 0, 1 and 17 bits, the zeros, and a prefix of over 12 bits.
+  for (at, byte) in [(6, 5), (7, 16), (7, 15), (8, 43), (8, 49), (10, 0x10)] {
+    var bytes = copy dictionary_sample
+    bytes[at] = u8(byte)
+    expect decompress<F64>(bytes) fails :bad_block(0)
+  }
+
+  expect inspect(['F', 'P', 1, 8, 1, 2, 2, 63, 0]) fails :bad_block(0)  // A code of 65 bits.
+  for size in 0..dictionary_sample.size {
+    expect inspect(dictionary_sample[..size]) fails :truncated
+  }
+}

@@ -5,11 +5,12 @@ must not panic
 
 import cursor { Cursor }
 import ./decimal { Scale }
+import ./dictionary { Dictionary }
 import ./float { Precision }
 import ./layout { Count, Impossible, Shape, block_length }
 import ./packing { Width }
 
-pub type Method = raw | decimal(Scale)
+pub type Method = raw | decimal(Scale) | dictionary(Dictionary)
 
 data Exception { position: u16, pattern: u64 }
 
@@ -29,6 +30,10 @@ pub fn smallest(patterns: [u64], precision: Precision) -> Block {
   var best = encode(patterns, precision, :raw)
   if decimal.search(patterns, precision, best.size()) is some(scale) {
     best = smaller(best, encode(patterns, precision, :decimal(scale)))
+  }
+
+  if dictionary.search(patterns, precision, best.size()) is some(found) {
+    best = smaller(best, encode(patterns, precision, :dictionary(found)))
   }
 
   best
@@ -85,7 +90,7 @@ pub fn Block.write(self, edit out: List<u8>) {
 }
 
 pub fn read(edit input: Cursor, count: Count, precision: Precision) -> Block {
-  method = read_method(edit input)
+  method = read_method(edit input, precision)
   width = method.width(precision)
   codes = packing.unpack(input.bytes(packing.size(count, width)), count, width)
 
@@ -106,6 +111,7 @@ fn Method.codes(self, patterns: [u64], precision: Precision) -> List<u64> {
   match self {
     :raw => patterns
     :decimal(scale) => scale.codes(patterns, precision)
+    :dictionary(entries) => entries.codes(patterns)
   }
 }
 
@@ -113,6 +119,7 @@ fn Method.patterns(self, codes: [u64], precision: Precision) -> List<u64> {
   match self {
     :raw => codes
     :decimal(scale) => scale.patterns(codes, precision)
+    :dictionary(entries) => entries.patterns(codes)
   }
 }
 
@@ -120,6 +127,7 @@ fn Method.width(self, precision: Precision) -> Width {
   match self {
     :raw => precision.width()
     :decimal(scale) => scale.width
+    :dictionary(entries) => entries.width()
   }
 }
 
@@ -127,6 +135,7 @@ fn Method.parameter_size(self) -> u8 {
   match self {
     :raw => 0
     :decimal(_) => decimal.parameter_size
+    :dictionary(entries) => entries.parameter_size()
   }
 }
 
@@ -137,13 +146,18 @@ fn Method.write(self, edit out: List<u8>) {
       out.push(1)
       scale.write(edit out)
     }
+    :dictionary(entries) => {
+      out.push(2)
+      entries.write(edit out)
+    }
   }
 }
 
-fn read_method(edit input: Cursor) -> Method {
+fn read_method(edit input: Cursor, precision: Precision) -> Method {
   match input.u8() {
     0 => :raw
     1 => :decimal(decimal.read(edit input))
+    2 => :dictionary(dictionary.read(edit input, precision))
     else => fail Impossible {}
   }
 }
