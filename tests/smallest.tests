@@ -1,0 +1,159 @@
+// Compares each block with the smallest that a slow model finds by trying everything. The model is
+// written from FORMAT.md, and calls none of the package's code.
+
+import floatpack
+import random { Rng }
+
+fn block_size(count: Int, parameters: Int, width: Int, exceptions: Int, float_width: Int) -> Int {
+  1 + parameters + (count * width).ceil_div(8) + 2 + exceptions * (2 + float_width / 8)
+}
+
+fn pattern_of(value: F64, float_width: Int) -> u64 {
+  if float_width == 32 { F32(value).bits() } else { value.bits() }
+}
+
+fn decimal_size(patterns: [u64], float_width: Int, places: Int) -> Int {
+  factor = F64.from_decimal(1, places)
+  kept = patterns.filter_map(pattern => {
+    value: F64 = if float_width == 32 {
+      F32.from_bits(u32(pattern))
+    } else {
+      F64.from_bits(pattern)
+    }
+
+    digits =
+      try (value * factor).round_half_even().to_int(-999_999_999_999_999, 999_999_999_999_999)
+    if pattern_of(F64.from_decimal(digits, -places), float_width) == pattern {
+      digits
+    } else {
+      none
+    }
+  })
+
+  width = ((kept.max() else 0) - (kept.min() else 0)).bit_width()
+  block_size(patterns.size, 10, width, patterns.size - kept.size, float_width)
+}
+
+fn dictionary_size(patterns: [u64], float_width: Int, prefix_width: Int) -> Int {
+  zeros = min(patterns.map(each => each.trailing_zeros()).min() else 0, float_width - 16)
+  var counts = Map<u64, Int>()
+  for pattern in patterns { counts.increment(pattern >> (float_width - prefix_width)) }
+  commonest = counts.values().sorted().reversed()
+
+  var smallest = Int.max_value()
+  for index_width in 0..=min(4, prefix_width) {
+    entries = 1 << index_width
+    width = index_width + float_width - prefix_width - zeros
+    exceptions = patterns.size - commonest.first_items(entries).sum()
+    smallest =
+      min(smallest, block_size(patterns.size, 3 + 2 * entries, width, exceptions, float_width))
+  }
+
+  smallest
+}
+
+fn smallest_size(patterns: [u64], float_width: Int) -> Int {
+  var smallest = block_size(patterns.size, 0, float_width, 0, float_width)
+  for places in -22..=22 {
+    smallest = min(smallest, decimal_size(patterns, float_width, places))
+  }
+
+  for prefix_width in 1..=16 {
+    smallest = min(smallest, dictionary_size(patterns, float_width, prefix_width))
+  }
+
+  smallest
+}
+
+type Source =
+  | decimals(places: Places, digits: DigitCount)
+  | bell_curve(Places)
+  | binary_fractions
+  | constant(F64)
+  | noise
+
+type Places = Int where -24 <= it <= 24
+type DigitCount = Int where 1 <= it <= 17
+
+fn Source.draw(self, edit rng: Rng, float_width: Int) -> u64 {
+  value = match self {
+    :decimals(places, digits) => {
+      F64.from_decimal(rng.below(10.pow(digits)) - 10.pow(digits - 1), -places)
+    }
+    :bell_curve(places) => rng.normal() * F64.from_decimal(1, -places)
+    :binary_fractions => F64(rng.below(4096)) / 256.0
+    :constant(number) => number
+    :noise => return rng.next() >> (64 - float_width)
+  }
+
+  pattern_of(value, float_width)
+}
+
+// Each source is drawn about a third as often as the one before.
+fn mixture(sources: [Source], count: Size, float_width: Int, edit rng: Rng) -> List<u64> {
+  List.filled_by(count, _ => {
+    var choice = 0
+    while choice + 1 < sources.size and rng.below(3) == 0 { choice += 1 }
+    sources[choice].draw(edit rng, float_width)
+  })
+}
+
+fn check<T: floatpack.Value + Equal>(values: [T], patterns: [u64], float_width: Int) {
+  compressed = floatpack.compress(values)
+  expect floatpack.decompress<T>(compressed.bytes) == values
+  expect floatpack.inspect(compressed.bytes) == compressed.report
+  expect compressed.report.blocks.map(block => block.size)
+    == patterns.chunks(1024).map(block => smallest_size(block, float_width))
+}
+
+// Checks a block of each mixture, one after the other, in both precisions.
+fn check_blocks(mixtures: [List<Source>], last_count: Size, seed: Int) {
+  var rng = random.new(seed)
+  for float_width in [32, 64] {
+    var patterns = List<u64>()
+    for i, sources in mixtures {
+      count = if i == mixtures.size - 1 { last_count } else { 1024 }
+      patterns.extend(mixture(sources, count, float_width, edit rng))
+    }
+
+    if float_width == 32 {
+      check(patterns.map(pattern => u32(pattern)), patterns, 32)
+    } else {
+      check(patterns, patterns, 64)
+    }
+  }
+}
+
+type Sources = List<Source> where 1 <= it.size <= 4
+
+test "a short block is the smallest there is" (sources: Sources, count: u8, seed: u16) {
+  check_blocks([sources], count, seed)
+}
+
+test "a block is the smallest there is, whatever came before it" (
+  first: Sources,
+  second: Sources,
+  seed: u16,
+) {
+  set_time_limit(120s)
+  check_blocks([first, second], 200, seed)
+}
+
+test "full blocks of everyday mixtures are the smallest there are" {
+  prices = Source.decimals(2, 5)
+  check_blocks(
+    [
+      [prices],
+      [prices, :constant(F64.nan())],
+      [:decimals(-9, 3), :constant(-0.0)],
+      [:constant(0.0), :constant(0.0), :constant(0.0), prices],
+      [:decimals(1, 3), :decimals(6, 8)],
+      [prices, prices, prices, prices, prices, :constant(1e12)],
+      [:bell_curve(0)],
+      [:binary_fractions, :noise],
+      [:noise],
+    ],
+    1024,
+    1,
+  )
+}
