@@ -39,6 +39,24 @@ pub type Method =
   | decimal(Int)     // The number of decimal places. With -3, the integers count thousands.
   | dictionary(Int)  // The number of leading bits that are looked up.
 
+Method is Shown {
+  fn text(self) -> Text {
+    match self {
+      :raw => "raw"
+      :decimal(places) => "integers times 1e{-places}"
+      :dictionary(width) => "a dictionary of {width} leading bits"
+    }
+  }
+}
+
+BlockReport is Shown {
+  fn text(self) -> Text {
+    exceptions = @exception_count.with_noun("exception", "exceptions")
+    "{@count.with_noun("float", "floats")} in {@size} bytes: {@method}, "
+      + "{@bits_per_value.with_noun("bit", "bits")} each, {exceptions}"
+  }
+}
+
 pub type Error =
   | unknown_format
   | truncated
