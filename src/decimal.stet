@@ -7,7 +7,7 @@ must not panic
 
 import cursor { Cursor }
 import ./float { Precision }
-import ./layout { Impossible, Shape, block_length }
+import ./layout { Count, Impossible, Shape, block_length }
 import ./packing
 
 // 10^22 is the largest power of ten that an F64 holds exactly.
@@ -31,36 +31,154 @@ type Width = Int where 0 <= it <= max_width
 pub data Scale { places: Places, base: Digits, width: Width }
 
 // Returns the scale that gives the smallest block, if that's under `limit` bytes.
+//
+// It starts from a guess and works outward, and stops in each direction once the floats that can
+// only be exceptions from there on would cost too much. So a bad guess costs time, but no bytes.
 pub fn search(patterns: [u64], precision: Precision, limit: Int) -> Scale? {
   require patterns.size <= block_length
 
-  var best: Scale? = none, best_size = limit
-  for places in -max_places..=max_places {
-    power = Power.new(places)
-    kept = patterns.filter_map(pattern => power.exact_digits(pattern, precision))
-    base = kept.min() else continue
-    highest = kept.max() else continue
-    width = (highest - base).bit_width()
-    exception_count = patterns.size - kept.size
-    size = Shape { precision, count: patterns.size, parameter_size, width, exception_count }.size()
-    if size < best_size { (best, best_size) = (Scale { places, base, width }, size) }
+  var best = Best { scale: none, size: limit }
+  start = guess_places(patterns, precision)
+  for places in start..=max_places {
+    tally = best.consider(patterns, precision, places)
+
+    // More places can only rescue a float that had too few.
+    if tally.exception_size(precision, rescued: tally.inexact) >= best.size { break }
   }
 
-  best
+  for places in reverse -max_places..start {
+    tally = best.consider(patterns, precision, places)
+
+    // Fewer places can only rescue a float that had too many digits.
+    if tally.exception_size(precision, rescued: tally.too_long) >= best.size { break }
+  }
+
+  best.scale
+}
+
+// Returns the median of the places that a few of the floats need.
+fn guess_places(patterns: [u64], precision: Precision) -> Places {
+  require patterns.size <= block_length
+
+  var guesses = List<Places>()
+  for at in 0..patterns.size by patterns.size / 5 + 1 {
+    value = precision.value(patterns[at])
+    if value != 0.0 and value.is_finite() { guesses.push(places_needed(patterns[at], precision)) }
+  }
+
+  guesses.sort()
+  guesses.get(guesses.size / 2) else 0
+}
+
+// Returns the fewest places at which the float is exact, or else has too many digits.
+fn places_needed(pattern: u64, precision: Precision) -> Places {
+  var low: Places = -max_places, high: Places = max_places
+  while low < high {
+    middle = low + (high - low) / 2
+    power = Power.new(middle)
+    digits = power.nearest_digits(pattern, precision)
+    if is_short(digits) and power.pattern(digits, precision) != pattern {
+      low = middle + 1
+    } else {
+      high = middle
+    }
+  }
+
+  low
+}
+
+type Best { scale: Scale?, size: Int }
+
+// How many floats are tried between looks at whether a scale can still win.
+const stride = 64
+
+// Tries a number of places, and returns a tally of the floats that it took to decide.
+fn Best.consider(edit self, patterns: [u64], precision: Precision, places: Places) -> Tally {
+  require patterns.size <= block_length
+
+  power = Power.new(places)
+  var tally = Tally {}
+  for start in 0..patterns.size by stride {
+    tally.add(patterns[start..min(start + stride, patterns.size)], precision, power)
+    if tally.block_size(patterns.size, precision) >= @size { return tally }
+  }
+
+  if tally.lowest <= tally.highest {
+    @scale = Scale { places, base: tally.lowest, width: tally.width() }
+    @size = tally.block_size(patterns.size, precision)
+  }
+
+  tally
+}
+
+// What became of some floats at one number of places.
+type Tally {
+  lowest: Int = digits_limit,  // Of the digits that gave their floats back.
+  highest: Int = -digits_limit,
+  exceptions: Int = 0,
+  inexact: Int = 0,   // The exceptions that had few enough digits.
+  too_long: Int = 0,  // The other exceptions, apart from NaNs and infinities.
+}
+
+simd fn Tally.add(edit self, patterns: [u64], precision: Precision, power: Power) {
+  // Each precision gets a loop of its own, so that neither tests it for every float.
+  match precision {
+    :single => @add_each(patterns, :single, power)
+    :double => @add_each(patterns, :double, power)
+  }
+}
+
+inline fn Tally.add_each(edit self, patterns: [u64], precision: Precision, power: Power) {
+  var lowest = @lowest, highest = @highest, exceptions = 0, inexact = 0, too_long = 0
+  for pattern in patterns {
+    digits = power.nearest_digits(pattern, precision)
+    fits = is_short(digits)
+
+    // Comparing bits, and not floats, is what keeps -0.0 from coming back as 0.0.
+    is_exact = fits & (power.pattern(digits, precision) == pattern)
+    lowest = min(lowest, if is_exact { digits } else { digits_limit })
+    highest = max(highest, if is_exact { digits } else { -digits_limit })
+    exceptions += Int(not is_exact)
+    inexact += Int(fits & (not is_exact))
+    too_long += Int((not fits) & precision.value(pattern).is_finite())
+  }
+
+  (@lowest, @highest) = (lowest, highest)
+  @exceptions += exceptions
+  @inexact += inexact
+  @too_long += too_long
+}
+
+fn Tally.width(self) -> Width { max(@highest - @lowest, 0).bit_width() }
+
+// Returns the size of a block of `count` floats, if those still to come add nothing to the tally.
+fn Tally.block_size(self, count: Count, precision: Precision) -> Int {
+  Shape { precision, count, parameter_size, width: @width(), exception_count: @exceptions }.size()
+}
+
+// Returns the size of a block with no codes, and with all but `rescued` of these exceptions.
+fn Tally.exception_size(self, precision: Precision, rescued: Int) -> Int {
+  exception_count = @exceptions - rescued
+  Shape { precision, count: 0, parameter_size, width: 0, exception_count }.size()
 }
 
 // Proposes a code for each value. It's for the caller to check that they give the values back.
-pub fn Scale.codes(self, patterns: [u64], precision: Precision) -> List<u64> {
+pub simd fn Scale.codes(self, patterns: [u64], precision: Precision) -> List<u64> {
   power = Power.new(@places)
+  (base, largest) = (@base, packing.mask(@width))
   patterns.map(pattern => {
-    digits = power.nearest_digits(pattern, precision) else @base
-    if 0 <= digits - @base < 1 << @width { u64(digits - @base) } else { 0 }
+    digits = power.nearest_digits(pattern, precision)
+    code = u64.wrap(digits -% base)
+    if is_short(digits) & (code <= largest) { code } else { 0 }
   })
 }
 
-pub fn Scale.patterns(self, codes: [u64], precision: Precision) -> List<u64> {
-  power = Power.new(@places)
-  codes.map(code => power.pattern(@base + Int(code & packing.mask(max_width)), precision))
+pub simd fn Scale.patterns(self, codes: [u64], precision: Precision) -> List<u64> {
+  (power, base) = (Power.new(@places), @base)
+  match precision {
+    :single => codes.map(code => power.pattern(base +% Int.wrap(code), :single))
+    :double => codes.map(code => power.pattern(base +% Int.wrap(code), :double))
+  }
 }
 
 pub fn Scale.write(self, edit out: List<u8>) {
@@ -88,17 +206,19 @@ fn Power.new(places: Places) -> Power {
   Power { multiplier, divisor, reciprocal: divisor / multiplier }
 }
 
+// From 2^52 to 2^53 the F64s are just the integers, and their bit patterns count up with them. So
+// adding this rounds a number and converts it, in a way that AVX2 can do and its own conversions
+// can't. It works from -2^50 to 3 * 2^50, which covers any base plus any code.
+const bias = F64((1 << 52) + (1 << 50))
+
 inline fn Power.pattern(self, digits: Int, precision: Precision) -> u64 {
-  precision.pattern(F64(digits) * @multiplier / @divisor)
+  whole = F64.from_bits(bias.bits() +% u64.wrap(digits)) - bias
+  precision.pattern(whole * @multiplier / @divisor)
 }
 
-// Returns none if the value has too many digits, or isn't finite.
-inline fn Power.nearest_digits(self, pattern: u64, precision: Precision) -> Digits? {
-  Digits.of(try (precision.value(pattern) * @reciprocal).round_half_even().to_int())
+// If the float has too many digits or isn't finite, the result is some number that isn't short.
+inline fn Power.nearest_digits(self, pattern: u64, precision: Precision) -> Int {
+  Int.wrap((precision.value(pattern) * @reciprocal + bias).bits() -% bias.bits())
 }
 
-// Comparing bits, and not floats, is what keeps -0.0 from coming back as 0.0.
-inline fn Power.exact_digits(self, pattern: u64, precision: Precision) -> Digits? {
-  digits = try @nearest_digits(pattern, precision)
-  if @pattern(digits, precision) == pattern { digits } else { none }
-}
+inline fn is_short(digits: Int) -> Bool { (-digits_limit < digits) & (digits < digits_limit) }
