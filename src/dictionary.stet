@@ -8,12 +8,14 @@
 must not panic
 
 import cursor { Cursor }
+import sorted/numbers
 import ./float { Precision }
-import ./layout { Impossible, Shape, block_length }
+import ./layout { Count, Impossible, Shape, block_length }
 import ./packing { Width }
 
 const max_prefix_width = 16
 const max_index_width = 4
+const max_entries = 1 << max_index_width
 
 type PrefixWidth = Int where 1 <= it <= max_prefix_width
 type IndexWidth = Int where 0 <= it <= max_index_width
@@ -31,45 +33,107 @@ pub type Dictionary {
     and index_width + suffix_width <= 64
 
 // The floats in a block that share a prefix.
-data Group { prefix: u16, count: Int }
+data Group { prefix: u16, count: Count }
 
 // Returns the dictionary that gives the smallest block, if that's under `limit` bytes.
 pub fn search(patterns: [u64], precision: Precision, limit: Int) -> Dictionary? {
   require patterns.size <= block_length
 
-  var all_bits = u64(0)
-  for pattern in patterns { all_bits |= pattern }
-  zero_width = min(all_bits.trailing_zeros(), precision.width() - max_prefix_width)
+  below_prefix = precision.width() - max_prefix_width
+  zero_width = min(union(patterns).trailing_zeros(), below_prefix)
+
+  // A block of decimals is usually smaller than the shortest suffixes alone would be.
+  if packing.size(patterns.size, below_prefix - zero_width) >= limit { return none }
 
   var best: Dictionary? = none, best_size = limit
+  var groups = group_by_prefix(patterns, below_prefix)
   for prefix_width in reverse 1..=max_prefix_width {
     suffix_width = precision.width() - prefix_width - zero_width
-    groups = commonest_first(patterns.map(each => u16.wrap(each >> (suffix_width + zero_width))))
+    if packing.size(patterns.size, suffix_width) >= best_size { break }
+
+    listed = commonest(groups)
     for index_width in 0..=min(max_index_width, prefix_width) {
-      listed = groups.first_items(1 << index_width)
-      var prefixes = listed.map(group => group.prefix)
-      prefixes.grow_to(1 << index_width, 0)
-      candidate = Dictionary { prefixes, index_width, suffix_width, zero_width }
+      entries = listed[..1 << index_width]
       shape = Shape {
         precision,
         count: patterns.size,
-        parameter_size: candidate.parameter_size(),
-        width: candidate.width(),
-        exception_count: patterns.size - listed.sum(group => group.count),
+        parameter_size: parameter_size(index_width),
+        width: index_width + suffix_width,
+        exception_count: patterns.size - entries.sum(group => group.count),
       }
 
-      if shape.size() < best_size { (best, best_size) = (candidate, shape.size()) }
+      if shape.size() < best_size {
+        prefixes = entries.map(group => group.prefix)
+        best = Dictionary { prefixes, index_width, suffix_width, zero_width }
+        best_size = shape.size()
+      }
     }
+
+    shorten_prefixes(edit groups)
   }
 
   best
 }
 
-fn commonest_first(prefixes: [u16]) -> List<Group> {
-  var counts = Map<u16, Int>()
-  for prefix in prefixes { counts.increment(prefix) }
-  counts.map((prefix, count) => Group { prefix, count }).sorted_by(group => -group.count)
+// Returns the bits that are set in any of the patterns.
+simd fn union(patterns: [u64]) -> u64 {
+  var bits = u64(0)
+  for pattern in patterns { bits |= pattern }
+  bits
 }
+
+// Returns the groups in order of their prefixes, which are the 16 bits above `shift`.
+fn group_by_prefix(patterns: [u64], shift: SuffixWidth) -> List<Group> {
+  require patterns.size <= block_length
+
+  var prefixes = patterns.map(pattern => u32(u16.wrap(pattern >> shift)))
+  numbers.sort_u32s(edit prefixes)
+
+  var groups = List<Group>(), start = 0
+  for at, prefix in prefixes {
+    if prefixes.get(at + 1) != prefix {
+      groups.push(Group { prefix: u16.wrap(prefix), count: at + 1 - start })
+      start = at + 1
+    }
+  }
+
+  groups
+}
+
+// Takes the last bit off each prefix, and merges the neighbors that are then the same.
+fn shorten_prefixes(edit groups: List<Group>) {
+  var kept = 0
+  for at in 0..groups.size {
+    Group { prefix, count } = groups[at]
+    if kept > 0 and groups[kept - 1].prefix == prefix >> 1 {
+      groups[kept - 1].count += count
+    } else {
+      groups[kept] = Group { prefix: prefix >> 1, count }
+      kept += 1
+    }
+  }
+
+  groups.truncate(kept)
+}
+
+// Returns the largest groups, largest first, and padded with empty ones.
+fn commonest(groups: [Group]) -> [Group; max_entries] {
+  var top = [Group { prefix: 0, count: 0 }; max_entries]
+  for group in groups {
+    var at = max_entries - 1
+    if group.count <= top[at].count { continue }
+    while at > 0 and top[at - 1].count < group.count {
+      top[at] = top[at - 1]
+      at -= 1
+    }
+
+    top[at] = group
+  }
+
+  top
+}
+
+fn parameter_size(index_width: IndexWidth) -> u8 { u8(3 + (2 << index_width)) }
 
 // Returns the number of bits in a code.
 pub fn Dictionary.width(self) -> Width { @index_width + @suffix_width }
@@ -78,7 +142,7 @@ pub fn Dictionary.prefix_width(self, precision: Precision) -> Int {
   precision.width() - @suffix_width - @zero_width
 }
 
-pub fn Dictionary.parameter_size(self) -> u8 { u8(3 + 2 * @prefixes.size) }
+pub fn Dictionary.parameter_size(self) -> u8 { parameter_size(@index_width) }
 
 // Proposes a code for each value. It's for the caller to check that they give the values back.
 pub fn Dictionary.codes(self, patterns: [u64]) -> List<u64> {
