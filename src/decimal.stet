@@ -37,17 +37,18 @@ pub data Scale { places: Places, base: Digits, width: Width }
 pub fn search(patterns: [u64], precision: Precision, limit: Int) -> Scale? {
   require patterns.size <= block_length
 
+  values = search_values(patterns, precision)
+  start = guess_places(values, precision)
   var best = Best { scale: none, size: limit }
-  start = guess_places(patterns, precision)
   for places in start..=max_places {
-    tally = best.consider(patterns, precision, places)
+    tally = best.consider(values, precision, places)
 
     // More places can only rescue a float that had too few.
     if tally.exception_size(precision, rescued: tally.inexact) >= best.size { break }
   }
 
   for places in reverse -max_places..start {
-    tally = best.consider(patterns, precision, places)
+    tally = best.consider(values, precision, places)
 
     // Fewer places can only rescue a float that had too many digits.
     if tally.exception_size(precision, rescued: tally.too_long) >= best.size { break }
@@ -56,14 +57,21 @@ pub fn search(patterns: [u64], precision: Precision, limit: Int) -> Scale? {
   best.scale
 }
 
-// Returns the median of the places that a few of the floats need.
-fn guess_places(patterns: [u64], precision: Precision) -> Places {
-  require patterns.size <= block_length
+// Returns the floats, with a NaN for each that no digits can give: -0.0 and those that aren't
+// finite. The search can then compare floats, which is faster than comparing their bits.
+simd fn search_values(patterns: [u64], precision: Precision) -> List<F64> {
+  negative_zero = precision.pattern(-0.0)
+  patterns.map(pattern => {
+    value = precision.value(pattern)
+    if value.is_finite() & (pattern != negative_zero) { value } else { F64.nan() }
+  })
+}
 
+// Returns the median of the places that a few of the floats need.
+fn guess_places(values: [F64], precision: Precision) -> Places {
   var guesses = List<Places>()
-  for at in 0..patterns.size by patterns.size / 5 + 1 {
-    value = precision.value(patterns[at])
-    if value != 0.0 and value.is_finite() { guesses.push(places_needed(patterns[at], precision)) }
+  for at in 0..values.size by values.size / 5 + 1 {
+    if values[at].abs() > 0.0 { guesses.push(places_needed(values[at], precision)) }
   }
 
   guesses.sort()
@@ -71,13 +79,13 @@ fn guess_places(patterns: [u64], precision: Precision) -> Places {
 }
 
 // Returns the fewest places at which the float is exact, or else has too many digits.
-fn places_needed(pattern: u64, precision: Precision) -> Places {
+fn places_needed(value: F64, precision: Precision) -> Places {
   var low: Places = -max_places, high: Places = max_places
   while low < high {
     middle = low + (high - low) / 2
     power = Power.new(middle)
-    digits = power.nearest_digits(pattern, precision)
-    if is_short(digits) and power.pattern(digits, precision) != pattern {
+    digits = power.nearest_digits(value)
+    if is_short(digits) and precision.round(power.value(digits)) != value {
       low = middle + 1
     } else {
       high = middle
@@ -93,19 +101,19 @@ type Best { scale: Scale?, size: Int }
 const stride = 64
 
 // Tries a number of places, and returns a tally of the floats that it took to decide.
-fn Best.consider(edit self, patterns: [u64], precision: Precision, places: Places) -> Tally {
-  require patterns.size <= block_length
+fn Best.consider(edit self, values: [F64], precision: Precision, places: Places) -> Tally {
+  require values.size <= block_length
 
   power = Power.new(places)
   var tally = Tally {}
-  for start in 0..patterns.size by stride {
-    tally.add(patterns[start..min(start + stride, patterns.size)], precision, power)
-    if tally.block_size(patterns.size, precision) >= @size { return tally }
+  for start in 0..values.size by stride {
+    tally.add(values[start..min(start + stride, values.size)], precision, power)
+    if tally.block_size(values.size, precision) >= @size { return tally }
   }
 
   if tally.lowest <= tally.highest {
     @scale = Scale { places, base: tally.lowest, width: tally.width() }
-    @size = tally.block_size(patterns.size, precision)
+    @size = tally.block_size(values.size, precision)
   }
 
   tally
@@ -117,35 +125,34 @@ type Tally {
   highest: Int = -digits_limit,
   exceptions: Int = 0,
   inexact: Int = 0,   // The exceptions that had few enough digits.
-  too_long: Int = 0,  // The other exceptions, apart from NaNs and infinities.
+  too_long: Int = 0,  // The other exceptions, apart from the NaNs.
 }
 
-simd fn Tally.add(edit self, patterns: [u64], precision: Precision, power: Power) {
+simd fn Tally.add(edit self, values: [F64], precision: Precision, power: Power) {
   // Each precision gets a loop of its own, so that neither tests it for every float.
   match precision {
-    :single => @add_each(patterns, :single, power)
-    :double => @add_each(patterns, :double, power)
+    :single => @add_each(values, :single, power)
+    :double => @add_each(values, :double, power)
   }
 }
 
-inline fn Tally.add_each(edit self, patterns: [u64], precision: Precision, power: Power) {
-  var lowest = @lowest, highest = @highest, exceptions = 0, inexact = 0, too_long = 0
-  for pattern in patterns {
-    digits = power.nearest_digits(pattern, precision)
-    fits = is_short(digits)
-
-    // Comparing bits, and not floats, is what keeps -0.0 from coming back as 0.0.
-    is_exact = fits & (power.pattern(digits, precision) == pattern)
-    lowest = min(lowest, if is_exact { digits } else { digits_limit })
-    highest = max(highest, if is_exact { digits } else { -digits_limit })
-    exceptions += Int(not is_exact)
-    inexact += Int(fits & (not is_exact))
-    too_long += Int((not fits) & precision.value(pattern).is_finite())
+inline fn Tally.add_each(edit self, values: [F64], precision: Precision, power: Power) {
+  limit = F64(digits_limit)
+  var lowest = limit, highest = -limit, exact = 0, short = 0, too_long = 0
+  for value in values {
+    digits = power.nearest_digits(value)
+    is_exact = is_short(digits) & (precision.round(power.value(digits)) == value)
+    lowest = min(lowest, if is_exact { digits } else { limit })
+    highest = max(highest, if is_exact { digits } else { -limit })
+    exact += Int(is_exact)
+    short += Int(is_short(digits))
+    too_long += Int(digits.abs() >= limit)
   }
 
-  (@lowest, @highest) = (lowest, highest)
-  @exceptions += exceptions
-  @inexact += inexact
+  @lowest = min(@lowest, Int(lowest))
+  @highest = max(@highest, Int(highest))
+  @exceptions += values.size - exact
+  @inexact += short - exact
   @too_long += too_long
 }
 
@@ -167,18 +174,15 @@ pub simd fn Scale.codes(self, patterns: [u64], precision: Precision) -> List<u64
   power = Power.new(@places)
   (base, largest) = (@base, packing.mask(@width))
   patterns.map(pattern => {
-    digits = power.nearest_digits(pattern, precision)
-    code = u64.wrap(digits -% base)
+    digits = power.nearest_digits(precision.value(pattern))
+    code = u64.wrap(to_int(digits) -% base)
     if is_short(digits) & (code <= largest) { code } else { 0 }
   })
 }
 
 pub simd fn Scale.patterns(self, codes: [u64], precision: Precision) -> List<u64> {
   (power, base) = (Power.new(@places), @base)
-  match precision {
-    :single => codes.map(code => power.pattern(base +% Int.wrap(code), :single))
-    :double => codes.map(code => power.pattern(base +% Int.wrap(code), :double))
-  }
+  codes.map(code => precision.pattern(power.value(to_float(base +% Int.wrap(code)))))
 }
 
 pub fn Scale.write(self, edit out: List<u8>) {
@@ -206,19 +210,17 @@ fn Power.new(places: Places) -> Power {
   Power { multiplier, divisor, reciprocal: divisor / multiplier }
 }
 
+inline fn Power.value(self, digits: F64) -> F64 { digits * @multiplier / @divisor }
+
+// The result only means anything if it's short.
+inline fn Power.nearest_digits(self, value: F64) -> F64 { (value * @reciprocal + bias) - bias }
+
+inline fn is_short(digits: F64) -> Bool { digits.abs() < F64(digits_limit) }
+
 // From 2^52 to 2^53 the F64s are just the integers, and their bit patterns count up with them. So
-// adding this rounds a number and converts it, in a way that AVX2 can do and its own conversions
-// can't. It works from -2^50 to 3 * 2^50, which covers any base plus any code.
+// adding this rounds a number, and converts it without the instructions that AVX2 lacks. It works
+// from -2^50 to 3 * 2^50, which covers any base plus any code.
 const bias = F64((1 << 52) + (1 << 50))
 
-inline fn Power.pattern(self, digits: Int, precision: Precision) -> u64 {
-  whole = F64.from_bits(bias.bits() +% u64.wrap(digits)) - bias
-  precision.pattern(whole * @multiplier / @divisor)
-}
-
-// If the float has too many digits or isn't finite, the result is some number that isn't short.
-inline fn Power.nearest_digits(self, pattern: u64, precision: Precision) -> Int {
-  Int.wrap((precision.value(pattern) * @reciprocal + bias).bits() -% bias.bits())
-}
-
-inline fn is_short(digits: Int) -> Bool { (-digits_limit < digits) & (digits < digits_limit) }
+inline fn to_int(digits: F64) -> Int { Int.wrap((digits + bias).bits() -% bias.bits()) }
+inline fn to_float(digits: Int) -> F64 { F64.from_bits(bias.bits() +% u64.wrap(digits)) - bias }

@@ -23,6 +23,11 @@ pub inline fn Precision.pattern(self, value: F64) -> u64 {
   if self is :single { F32(value).bits() } else { value.bits() }
 }
 
+// Returns the nearest float of this precision.
+pub inline fn Precision.round(self, value: F64) -> F64 {
+  if self is :single { F32(value) } else { value }
+}
+
 pub trait Value: Plain + Copy {
   const precision: Precision
 
