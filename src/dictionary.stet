@@ -118,16 +118,13 @@ fn shorten_prefixes(edit groups: List<Group>) {
 
 // Returns the largest groups, largest first, and padded with empty ones.
 fn commonest(groups: [Group]) -> [Group; max_entries] {
-  var top = [Group { prefix: 0, count: 0 }; max_entries]
-  for group in groups {
-    var at = max_entries - 1
-    if group.count <= top[at].count { continue }
-    while at > 0 and top[at - 1].count < group.count {
-      top[at] = top[at - 1]
-      at -= 1
-    }
+  var keys = groups.map(group => (u32(group.count) << 16) | group.prefix)
+  numbers.sort_u32s(edit keys)
 
-    top[at] = group
+  var top = [Group { prefix: 0, count: 0 }; max_entries]
+  for rank in 0..min(max_entries, keys.size) {
+    key = keys[keys.size - 1 - rank]
+    top[rank] = Group { prefix: u16.wrap(key), count: key >> 16 }
   }
 
   top
@@ -145,17 +142,34 @@ pub fn Dictionary.prefix_width(self, precision: Precision) -> Int {
 pub fn Dictionary.parameter_size(self) -> u8 { parameter_size(@index_width) }
 
 // Proposes a code for each value. It's for the caller to check that they give the values back.
-pub fn Dictionary.codes(self, patterns: [u64]) -> List<u64> {
-  patterns.map(pattern => {
-    index = @prefixes.find(u16.wrap(pattern >> (@suffix_width + @zero_width))) else 0
-    (u64(index) <<% @suffix_width) | ((pattern >> @zero_width) & packing.mask(@suffix_width))
+pub simd fn Dictionary.codes(self, patterns: [u64]) -> List<u64> {
+  (suffix_width, zero_width, suffix_mask) =
+    (@suffix_width, @zero_width, packing.mask(@suffix_width))
+  prefixes = patterns.map(pattern => u16.wrap(pattern >> (suffix_width + zero_width)))
+
+  // A pass for each entry is vectorized, where a search for each float wouldn't be.
+  var indexes = List.filled(prefixes.size, u16(0))
+  for index, entry in reverse @prefixes {
+    for at in 0..prefixes.size {
+      indexes[at] = if prefixes[at] == entry { u16(index) } else { indexes[at] }
+    }
+  }
+
+  List.filled_by(patterns.size, at => {
+    (u64(indexes[at]) <<% suffix_width) | ((patterns[at] >> zero_width) & suffix_mask)
   })
 }
 
-pub fn Dictionary.patterns(self, codes: [u64]) -> List<u64> {
+pub simd fn Dictionary.patterns(self, codes: [u64]) -> List<u64> {
+  (suffix_width, zero_width, suffix_mask) =
+    (@suffix_width, @zero_width, packing.mask(@suffix_width))
+  var high_bits = [u64(0); max_entries]
+  for index, prefix in @prefixes {
+    high_bits[index] = u64(prefix) <<% (suffix_width + zero_width)
+  }
+
   codes.map(code => {
-    prefix = @prefixes[Int((code >> @suffix_width) & packing.mask(@index_width))]
-    ((u64(prefix) <<% @suffix_width) | (code & packing.mask(@suffix_width))) <<% @zero_width
+    high_bits[Int((code >> suffix_width) % max_entries)] | ((code & suffix_mask) <<% zero_width)
   })
 }
 
