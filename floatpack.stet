@@ -10,12 +10,16 @@ must not panic
 import cursor { Cursor }
 import leb128
 import ./src/block { Block }
+import ./src/decimal
 import ./src/float
 import ./src/layout { Impossible }
 
 // F64, F32, u64 and u32 are Values.
 pub trait Value = float.Value
 pub type Precision = float.Precision
+
+// From -22 to 22.
+pub type Places = decimal.Places
 
 // Every block but the last holds this many floats.
 pub const block_length = layout.block_length
@@ -36,7 +40,7 @@ pub data BlockReport {
 
 pub type Method =
   | raw
-  | decimal(Int)     // The number of decimal places. With -3, the integers count thousands.
+  | decimal(Places)  // The number of decimal places. With -3, the integers count thousands.
   | dictionary(Int)  // The number of leading bits that are looked up.
 
 Method is Shown {

@@ -20,8 +20,8 @@ pub type Block {
   codes: List<u64>,
   exceptions: List<Exception>,
 }
-  where exceptions.size <= codes.size <= block_length
-    and exceptions.all(exception => exception.position < codes.size)
+  claim @exceptions.size <= @codes.size <= block_length
+  claim every exception in @exceptions { exception.position < @codes.size }
 
 // Returns the smallest block that holds these bit patterns. The earlier method wins a tie.
 pub fn smallest(patterns: [u64], precision: Precision) -> Block {

@@ -14,7 +14,7 @@ import ./packing
 const max_places = 22
 
 // An F64 keeps any decimal of 15 digits, but not every one of 16.
-const digits_limit = 1_000_000_000_000_000
+const max_digits = 999_999_999_999_999
 
 // This many bits hold the difference between any two Digits.
 const max_width = 51
@@ -24,7 +24,7 @@ pub const parameter_size: u8 = 10
 // With -3 places, the digits count thousands.
 pub type Places = Int where -max_places <= it <= max_places
 
-type Digits = Int where -digits_limit < it < digits_limit
+type Digits = Int where -max_digits <= it <= max_digits
 type Width = Int where 0 <= it <= max_width
 
 // A code is how far a value's digits are above `base`.
@@ -43,15 +43,15 @@ pub fn search(patterns: [u64], precision: Precision, limit: Int) -> Scale? {
   for places in start..=max_places {
     tally = best.consider(values, precision, places)
 
-    // More places can only rescue a float that had too few.
-    if tally.exception_size(precision, rescued: tally.inexact) >= best.size { break }
+    // More places can only help a float whose digits were short.
+    if least_size(tally.seen - tally.short, precision) >= best.size { break }
   }
 
   for places in reverse -max_places..start {
     tally = best.consider(values, precision, places)
 
-    // Fewer places can only rescue a float that had too many digits.
-    if tally.exception_size(precision, rescued: tally.too_long) >= best.size { break }
+    // Fewer places can only help a float whose digits were too long.
+    if least_size(tally.seen - tally.exact - tally.too_long, precision) >= best.size { break }
   }
 
   best.scale
@@ -106,12 +106,16 @@ fn Best.consider(edit self, values: [F64], precision: Precision, places: Places)
 
   power = Power.new(places)
   var tally = Tally {}
-  for start in 0..values.size by stride {
-    tally.add(values[start..min(start + stride, values.size)], precision, power)
+  while tally.seen < values.size {
+    decreases values.size - tally.seen
+    invariant tally.seen <= values.size
+
+    end = min(tally.seen + stride, values.size)
+    tally = tally.plus(values[tally.seen..end], precision, power)
     if tally.block_size(values.size, precision) >= @size { return tally }
   }
 
-  if tally.lowest <= tally.highest {
+  if tally.exact > 0 {
     @scale = Scale { places, base: tally.lowest, width: tally.width() }
     @size = tally.block_size(values.size, precision)
   }
@@ -121,51 +125,69 @@ fn Best.consider(edit self, values: [F64], precision: Precision, places: Places)
 
 // What became of some floats at one number of places.
 type Tally {
-  lowest: Int = digits_limit,  // Of the digits that gave their floats back.
-  highest: Int = -digits_limit,
-  exceptions: Int = 0,
-  inexact: Int = 0,   // The exceptions that had few enough digits.
-  too_long: Int = 0,  // The other exceptions, apart from the NaNs.
-}
+  seen: Count = 0,
+  short: Count = 0,             // Those with few enough digits.
+  too_long: Count = 0,          // The others, apart from the NaNs.
+  exact: Count = 0,             // Those whose digits gave them back.
+  lowest: Digits = max_digits,  // Of the exact ones.
+  highest: Digits = -max_digits,
+} where exact <= short and short + too_long <= seen
 
-simd fn Tally.add(edit self, values: [F64], precision: Precision, power: Power) {
+simd fn Tally.plus(self, values: [F64], precision: Precision, power: Power) -> Tally {
+  require @seen + values.size <= block_length
+
+  claim result.seen == @seen + values.size
+
   // Each precision gets a loop of its own, so that neither tests it for every float.
   match precision {
-    :single => @add_each(values, :single, power)
-    :double => @add_each(values, :double, power)
+    :single => @plus_each(values, :single, power)
+    :double => @plus_each(values, :double, power)
   }
 }
 
-inline fn Tally.add_each(edit self, values: [F64], precision: Precision, power: Power) {
-  limit = F64(digits_limit)
+inline fn Tally.plus_each(self, values: [F64], precision: Precision, power: Power) -> Tally {
+  require @seen + values.size <= block_length
+
+  limit = F64(max_digits)
   var lowest = limit, highest = -limit, exact = 0, short = 0, too_long = 0
-  for value in values {
+  for at, value in values {
+    invariant 0 <= exact <= short and 0 <= too_long and short + too_long <= at
+    invariant lowest.abs() <= limit and highest.abs() <= limit
+
     digits = power.nearest_digits(value)
     is_exact = is_short(digits) & (precision.round(power.value(digits)) == value)
     lowest = min(lowest, if is_exact { digits } else { limit })
     highest = max(highest, if is_exact { digits } else { -limit })
     exact += Int(is_exact)
     short += Int(is_short(digits))
-    too_long += Int(digits.abs() >= limit)
+    too_long += Int(digits.abs() > limit)
   }
 
-  @lowest = min(@lowest, Int(lowest))
-  @highest = max(@highest, Int(highest))
-  @exceptions += values.size - exact
-  @inexact += short - exact
-  @too_long += too_long
+  Tally {
+    seen: @seen + values.size,
+    short: @short + short,
+    too_long: @too_long + too_long,
+    exact: @exact + exact,
+    lowest: min(@lowest, Int(lowest)),
+    highest: max(@highest, Int(highest)),
+  }
 }
 
 fn Tally.width(self) -> Width { max(@highest - @lowest, 0).bit_width() }
 
-// Returns the size of a block of `count` floats, if those still to come add nothing to the tally.
+// Returns the size of a block of `count` floats, if those still to come cost nothing more.
 fn Tally.block_size(self, count: Count, precision: Precision) -> Int {
-  Shape { precision, count, parameter_size, width: @width(), exception_count: @exceptions }.size()
+  Shape {
+    precision,
+    count,
+    parameter_size,
+    width: @width(),
+    exception_count: @seen - @exact,
+  }.size()
 }
 
-// Returns the size of a block with no codes, and with all but `rescued` of these exceptions.
-fn Tally.exception_size(self, precision: Precision, rescued: Int) -> Int {
-  exception_count = @exceptions - rescued
+// Returns the least that a block with this many exceptions can take.
+fn least_size(exception_count: Count, precision: Precision) -> Int {
   Shape { precision, count: 0, parameter_size, width: 0, exception_count }.size()
 }
 
@@ -215,7 +237,7 @@ inline fn Power.value(self, digits: F64) -> F64 { digits * @multiplier / @diviso
 // The result only means anything if it's short.
 inline fn Power.nearest_digits(self, value: F64) -> F64 { (value * @reciprocal + bias) - bias }
 
-inline fn is_short(digits: F64) -> Bool { digits.abs() < F64(digits_limit) }
+inline fn is_short(digits: F64) -> Bool { digits.abs() <= F64(max_digits) }
 
 // From 2^52 to 2^53 the F64s are just the integers, and their bit patterns count up with them. So
 // adding this rounds a number, and converts it without the instructions that AVX2 lacks. It works

@@ -10,7 +10,7 @@ must not panic
 import cursor { Cursor }
 import sorted/numbers
 import ./float { Precision }
-import ./layout { Count, Impossible, Shape, block_length }
+import ./layout { Impossible, Shape, block_length }
 import ./packing { Width }
 
 const max_prefix_width = 16
@@ -33,7 +33,16 @@ pub type Dictionary {
     and index_width + suffix_width <= 64
 
 // The floats in a block that share a prefix.
-data Group { prefix: u16, count: Count }
+data Group { prefix: u16, count: u16 }
+
+spec fn total(groups: [Group]) -> Int { groups.sum(group => Int(group.count)) }
+
+// Keys sort by count, and far faster than records do.
+inline fn Group.key(self) -> u32 { u32(@count) * 0x1_0000 + @prefix }
+
+inline fn Group.from_key(key: u32) -> Group {
+  Group { prefix: u16(key % 0x1_0000), count: u16(key / 0x1_0000) }
+}
 
 // Returns the dictionary that gives the smallest block, if that's under `limit` bytes.
 pub fn search(patterns: [u64], precision: Precision, limit: Int) -> Dictionary? {
@@ -48,28 +57,31 @@ pub fn search(patterns: [u64], precision: Precision, limit: Int) -> Dictionary? 
   var best: Dictionary? = none, best_size = limit
   var groups = group_by_prefix(patterns, below_prefix)
   for prefix_width in reverse 1..=max_prefix_width {
+    invariant total(groups) <= patterns.size
+
     suffix_width = precision.width() - prefix_width - zero_width
     if packing.size(patterns.size, suffix_width) >= best_size { break }
 
     listed = commonest(groups)
     for index_width in 0..=min(max_index_width, prefix_width) {
-      entries = listed[..1 << index_width]
+      entries = listed.first_items(1 << index_width)
       shape = Shape {
         precision,
         count: patterns.size,
         parameter_size: parameter_size(index_width),
         width: index_width + suffix_width,
-        exception_count: patterns.size - entries.sum(group => group.count),
+        exception_count: patterns.size - entries.sum(group => Int(group.count)),
       }
 
       if shape.size() < best_size {
-        prefixes = entries.map(group => group.prefix)
+        var prefixes = entries.map(group => group.prefix)
+        prefixes.grow_to(1 << index_width, 0)
         best = Dictionary { prefixes, index_width, suffix_width, zero_width }
         best_size = shape.size()
       }
     }
 
-    shorten_prefixes(edit groups)
+    groups = shortened(groups)
   }
 
   best
@@ -86,13 +98,17 @@ simd fn union(patterns: [u64]) -> u64 {
 fn group_by_prefix(patterns: [u64], shift: SuffixWidth) -> List<Group> {
   require patterns.size <= block_length
 
+  claim total(result) <= patterns.size
+
   var prefixes = patterns.map(pattern => u32(u16.wrap(pattern >> shift)))
   numbers.sort_u32s(edit prefixes)
 
   var groups = List<Group>(), start = 0
   for at, prefix in prefixes {
+    invariant total(groups) == start and 0 <= start <= at
+
     if prefixes.get(at + 1) != prefix {
-      groups.push(Group { prefix: u16.wrap(prefix), count: at + 1 - start })
+      groups.push(Group { prefix: u16.wrap(prefix), count: u16(at + 1 - start) })
       start = at + 1
     }
   }
@@ -101,33 +117,33 @@ fn group_by_prefix(patterns: [u64], shift: SuffixWidth) -> List<Group> {
 }
 
 // Takes the last bit off each prefix, and merges the neighbors that are then the same.
-fn shorten_prefixes(edit groups: List<Group>) {
-  var kept = 0
-  for at in 0..groups.size {
-    Group { prefix, count } = groups[at]
-    if kept > 0 and groups[kept - 1].prefix == prefix >> 1 {
-      groups[kept - 1].count += count
-    } else {
-      groups[kept] = Group { prefix: prefix >> 1, count }
-      kept += 1
+fn shortened(groups: [Group]) -> List<Group> {
+  proved require total(groups) <= block_length
+
+  claim total(result) <= total(groups)
+
+  var merged = List<Group>(), count = 0
+  merged.reserve(groups.size)
+  for at, group in groups {
+    invariant total(merged) + count == total(groups[..at]) and count >= 0
+
+    count += group.count
+    if at + 1 == groups.size or groups[at + 1].prefix >> 1 != group.prefix >> 1 {
+      merged.push(Group { prefix: group.prefix >> 1, count: u16(count) })
+      count = 0
     }
   }
 
-  groups.truncate(kept)
+  merged
 }
 
-// Returns the largest groups, largest first, and padded with empty ones.
-fn commonest(groups: [Group]) -> [Group; max_entries] {
-  var keys = groups.map(group => (u32(group.count) << 16) | group.prefix)
+// Returns as many of the largest groups as a dictionary can hold, largest first.
+fn commonest(groups: [Group]) -> List<Group> {
+  claim total(result) <= total(groups)
+
+  var keys = groups.map(group => group.key())
   numbers.sort_u32s(edit keys)
-
-  var top = [Group { prefix: 0, count: 0 }; max_entries]
-  for rank in 0..min(max_entries, keys.size) {
-    key = keys[keys.size - 1 - rank]
-    top[rank] = Group { prefix: u16.wrap(key), count: key >> 16 }
-  }
-
-  top
+  keys.last_items(max_entries).reversed().map(key => Group.from_key(key))
 }
 
 fn parameter_size(index_width: IndexWidth) -> u8 { u8(3 + (2 << index_width)) }
