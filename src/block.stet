@@ -27,6 +27,13 @@ pub type Block {
 pub fn smallest(patterns: [u64], precision: Precision) -> Block {
   require patterns.size <= block_length
 
+  claim result.holds(patterns)
+  claim result.shape().count == patterns.size and result.shape().precision == precision
+  claim result.size() <= 3 + patterns.size * precision.size()
+
+  // It's no larger than any block that was made on the way.
+  claim every call in encode.calls { call.result is some(tried) and result.size() <= tried.size() }
+
   var best = encode(patterns, precision, :raw)
   if decimal.search(patterns, precision, best.size()) is some(scale) {
     best = smaller(best, encode(patterns, precision, :decimal(scale)))
@@ -47,6 +54,11 @@ fn smaller(take first: Block, take second: Block) -> Block {
 fn encode(patterns: [u64], precision: Precision, take method: Method) -> Block {
   require patterns.size <= block_length
 
+  claim result.holds(patterns)
+  claim result.codes.size == patterns.size and result.precision == precision
+  claim result.method == method
+  claim if method is :raw { result.exceptions.is_empty() }
+
   codes = method.codes(patterns, precision)
   decoded = method.patterns(codes, precision)
   var exceptions = List<Exception>()
@@ -59,10 +71,36 @@ fn encode(patterns: [u64], precision: Precision, take method: Method) -> Block {
   Block { precision, method, codes, exceptions }
 }
 
+// Whether each float is either listed as an exception, or is what its code decodes to.
+pub spec fn Block.holds(self, patterns: [u64]) -> Bool {
+  decoded = @method.patterns(@codes, @precision)
+  decoded.size == patterns.size
+    and (every exception in @exceptions { patterns.get(exception.position) == exception.pattern })
+    and every at in 0..patterns.size {
+      decoded[at] == patterns[at] or any exception in @exceptions { exception.position == at }
+    }
+}
+
 // Returns the bit patterns that the block holds.
 pub fn Block.patterns(self) -> List<u64> {
+  claim every original: List<u64> {
+    if @holds(original) { result == original }
+  }
+
   var patterns = @method.patterns(@codes, @precision)
-  for exception in @exceptions { patterns[exception.position] = exception.pattern }
+  spec decoded = patterns
+  for done, exception in @exceptions {
+    invariant patterns.size == decoded.size
+    invariant every at in 0..patterns.size {
+      (patterns[at] == decoded[at] and every k in 0..done { @exceptions[k].position != at })
+        or any k in 0..done {
+          @exceptions[k].position == at and @exceptions[k].pattern == patterns[at]
+        }
+    }
+
+    patterns[exception.position] = exception.pattern
+  }
+
   patterns
 }
 
