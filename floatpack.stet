@@ -25,6 +25,7 @@ pub type Places = decimal.Places
 pub const block_length = layout.block_length
 
 const signature: [u8; 3] = ['F', 'P', 1]
+const max_header_size = signature.size + 1 + leb128.max_size
 
 pub data Compressed { bytes: List<u8>, report: Report }
 
@@ -84,11 +85,28 @@ Error is Shown {
 
 // Returns the compressed bytes, and a report of each block's method.
 pub fn compress<T: Value>(values: [T]) -> Compressed {
+  claim terminates
+
+  // The floats grow by at most a header, and three bytes a block.
+  claim result.bytes.size
+    <= max_header_size + values.size * T.precision.size() + 3 * values.size.ceil_div(block_length)
+
+  // The report accounts for every float, and for every byte after the header.
+  claim result.report.blocks.sum(each => each.count) == values.size
+  claim 0 < result.bytes.size - result.report.blocks.sum(each => each.size) <= max_header_size
+
   var bytes: List<u8> = signature, blocks = List<BlockReport>()
   bytes.push(u8(T.precision.size()))
   leb128.put(edit bytes, u64(values.size))
 
-  for start in 0..values.size by block_length {
+  spec header_size = bytes.size
+  for index in 0..values.size.ceil_div(block_length) {
+    invariant blocks.sum(each => each.count) == min(index * block_length, values.size)
+    invariant bytes.size == header_size + blocks.sum(each => each.size)
+    invariant bytes.size
+      <= header_size + min(index * block_length, values.size) * T.precision.size() + 3 * index
+
+    start = index * block_length
     patterns = values[start..min(start + block_length, values.size)].map(value => value.pattern())
     chosen = block.smallest(patterns, T.precision)
     chosen.write(edit bytes)
@@ -101,6 +119,8 @@ pub fn compress<T: Value>(values: [T]) -> Compressed {
 // Returns the floats that were compressed. T has to have their precision, but needn't be the type
 // that they came in.
 pub fn decompress<T: Value>(bytes: [u8]) -> List<T> fails Error {
+  claim terminates
+
   var input = cursor.new(bytes), values = List<T>()
   header = read_header(edit input)
   if header.precision != T.precision { fail :wrong_precision(header.precision) }
@@ -119,6 +139,8 @@ pub fn decompress<T: Value>(bytes: [u8]) -> List<T> fails Error {
 
 // Returns the report that `compress` gave with these bytes.
 pub fn inspect(bytes: [u8]) -> Report fails Error {
+  claim terminates
+
   var input = cursor.new(bytes), blocks = List<BlockReport>()
   header = read_header(edit input)
   read_blocks(edit input, header, stored => blocks.push(describe(stored)))

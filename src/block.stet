@@ -118,10 +118,15 @@ pub fn Block.shape(self) -> Shape {
 pub fn Block.size(self) -> Int { @shape().size() }
 
 pub fn Block.write(self, edit out: List<u8>) {
+  claim out.size == old out.size + @size()
+
   @method.write(edit out)
   packing.pack(@codes, @method.width(@precision), edit out)
   out.put_le16(u16(@exceptions.size))
-  for exception in @exceptions {
+  spec start = out.size
+  for done, exception in @exceptions {
+    invariant out.size == start + done * (2 + @precision.size())
+
     out.put_le16(exception.position)
     out.extend(exception.pattern.le_bytes()[..@precision.size()])
   }

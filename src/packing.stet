@@ -14,8 +14,12 @@ pub inline fn mask(width: Width) -> u64 {
 
 // Appends the numbers, each of which has to fit in `width` bits.
 pub fn pack(numbers: [u64], width: Width, edit out: List<u8>) {
+  claim out.size == old out.size + size(numbers.size, width)
+
   var word = u64(0), used = 0
-  for number in numbers {
+  for done, number in numbers {
+    invariant 0 <= used < 64 and 8 * (out.size - old out.size) + used == done * width
+
     word |= number <<% used
     used += width
     if used >= 64 {
