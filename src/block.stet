@@ -23,9 +23,14 @@ pub type Block {
   claim @exceptions.size <= @codes.size <= block_length
   claim every exception in @exceptions { exception.position < @codes.size }
 
+  // Nothing is lost when the codes and exceptions are cut to their widths.
+  claim packing.all_fit(@codes, @method.width(@precision))
+  claim every exception in @exceptions { exception.pattern <= packing.mask(@precision.width()) }
+
 // Returns the smallest block that holds these bit patterns. The earlier method wins a tie.
 pub fn smallest(patterns: [u64], precision: Precision) -> Block {
   require patterns.size <= block_length
+  proved require packing.all_fit(patterns, precision.width())
 
   claim result.holds(patterns)
   claim result.shape().count == patterns.size and result.shape().precision == precision
@@ -53,6 +58,7 @@ fn smaller(take first: Block, take second: Block) -> Block {
 // A method only proposes codes. Each is then decoded, just as a reader will decode it.
 fn encode(patterns: [u64], precision: Precision, take method: Method) -> Block {
   require patterns.size <= block_length
+  proved require packing.all_fit(patterns, precision.width())
 
   claim result.holds(patterns)
   claim result.codes.size == patterns.size and result.precision == precision

@@ -193,6 +193,8 @@ fn least_size(exception_count: Count, precision: Precision) -> Int {
 
 // Proposes a code for each value. It's for the caller to check that they give the values back.
 pub simd fn Scale.codes(self, patterns: [u64], precision: Precision) -> List<u64> {
+  claim result.size == patterns.size and packing.all_fit(result, @width)
+
   power = Power.new(@places)
   (base, largest) = (@base, packing.mask(@width))
   patterns.map(pattern => {

@@ -159,8 +159,9 @@ pub fn Dictionary.parameter_size(self) -> u8 { parameter_size(@index_width) }
 
 // Proposes a code for each value. It's for the caller to check that they give the values back.
 pub simd fn Dictionary.codes(self, patterns: [u64]) -> List<u64> {
-  (suffix_width, zero_width, suffix_mask) =
-    (@suffix_width, @zero_width, packing.mask(@suffix_width))
+  claim result.size == patterns.size and packing.all_fit(result, @width())
+
+  (index_width, suffix_width, zero_width) = (@index_width, @suffix_width, @zero_width)
   prefixes = patterns.map(pattern => u16.wrap(pattern >> (suffix_width + zero_width)))
 
   // A pass for each entry is vectorized, where a search for each float wouldn't be.
@@ -172,8 +173,17 @@ pub simd fn Dictionary.codes(self, patterns: [u64]) -> List<u64> {
   }
 
   List.filled_by(patterns.size, at => {
-    (u64(indexes[at]) <<% suffix_width) | ((patterns[at] >> zero_width) & suffix_mask)
+    join(indexes[at], index_width, patterns[at] >> zero_width, suffix_width)
   })
+}
+
+// Returns the code that has this index above the low bits of `rest`.
+inline fn join(index: u64, index_width: IndexWidth, rest: u64, suffix_width: SuffixWidth) -> u64 {
+  proved require index <= packing.mask(index_width), index_width + suffix_width <= 64
+
+  claim result <= packing.mask(index_width + suffix_width) by bits
+
+  (index <<% suffix_width) | (rest & packing.mask(suffix_width))
 }
 
 pub simd fn Dictionary.patterns(self, codes: [u64]) -> List<u64> {

@@ -12,8 +12,14 @@ pub inline fn mask(width: Width) -> u64 {
   if width == 64 { u64.max_value() } else { (u64(1) << width) - 1 }
 }
 
-// Appends the numbers, each of which has to fit in `width` bits.
+pub spec fn all_fit(numbers: [u64], width: Width) -> Bool {
+  every number in numbers { number <= mask(width) }
+}
+
+// Appends the numbers.
 pub fn pack(numbers: [u64], width: Width, edit out: List<u8>) {
+  proved require all_fit(numbers, width)  // A wider one would spoil its neighbor.
+
   claim out.size == old out.size + size(numbers.size, width)
 
   var word = u64(0), used = 0
@@ -34,6 +40,8 @@ pub fn pack(numbers: [u64], width: Width, edit out: List<u8>) {
 
 pub fn unpack(bytes: [u8], count: Size, width: Width) -> List<u64> {
   require bytes.size == size(count, width)
+
+  claim result.size == count and all_fit(result, width)
 
   List.filled_by(count, i => {
     (at, shift) = (i * width / 8, i * width % 8)
