@@ -2,6 +2,8 @@
 
 must not panic
 
+part proofs/packing
+
 pub type Width = Int where 0 <= it <= 64
 
 // Returns how many bytes `count` numbers take.
@@ -16,37 +18,97 @@ pub spec fn all_fit(numbers: [u64], width: Width) -> Bool {
   every number in numbers { number <= mask(width) }
 }
 
+spec fn bit_at(bytes: [u8], position: Int) -> Bool {
+  0 <= position < 8 * bytes.size and has_bit(bytes[position / 8], position % 8)
+}
+
+// Whether the bytes have these numbers in them, one after the other.
+pub spec fn holds(bytes: [u8], numbers: [u64], width: Width) -> Bool {
+  all_fit(numbers, width) and every i in 0..numbers.size {
+    every k in 0..width { has_bit(numbers[i], k) == bit_at(bytes, i * width + k) }
+  }
+}
+
 // Appends the numbers.
 pub fn pack(numbers: [u64], width: Width, edit out: List<u8>) {
   proved require all_fit(numbers, width)  // A wider one would spoil its neighbor.
 
-  claim out.size == old out.size + size(numbers.size, width)
+  claim out.size == old out.size + size(numbers.size, width) and out.starts_with(old out)
+  claim holds(out[old out.size..], numbers, width)
 
   var word = u64(0), used = 0
+  spec start = out.size
   for done, number in numbers {
-    invariant 0 <= used < 64 and 8 * (out.size - old out.size) + used == done * width
-
-    word |= number <<% used
-    used += width
-    if used >= 64 {
-      out.put_le64(word)
-      used -= 64
-      word = if used == 0 { 0 } else { number >> (width - used) }
+    invariant 0 <= used < 64 and 8 * (out.size - start) + used == done * width
+    invariant word <= mask(used) and out.starts_with(old out)
+    invariant every i in 0..done {
+      every k in 0..width {
+        has_bit(numbers[i], k) == written_bit(out, word, 8 * start + i * width + k)
+      }
     }
+
+    prove every i in 0..done { i * width + width <= done * width }
+    put(number, width, edit out, edit word, edit used)
   }
 
+  prove every i in 0..numbers.size { i * width + width <= numbers.size * width }
+  flush(edit out, word, used)
+}
+
+// Adds a number to the `used` bits that are waiting in `word`, and writes the word if that fills
+// it.
+inline fn put(number: u64, width: Width, edit out: List<u8>, edit word: u64, edit used: Int) {
+  proved require 0 <= used < 64, word <= mask(used), number <= mask(width)
+
+  spec end = 8 * old out.size + old used
+  claim 0 <= used < 64 and word <= mask(used) and 8 * out.size + used == end + width
+  claim out.starts_with(old out)
+  claim every at in 0..end {
+    written_bit(out, word, at) == written_bit(old out, old word, at)
+  }
+
+  claim every k in 0..width { written_bit(out, word, end + k) == has_bit(number, k) }
+
+  proof adding_bits(word, used, number, width)
+  word |= number <<% used
+  used += width
+  if used >= 64 {
+    spec before = out
+    out.put_le64(word)
+    proof word_is_written(before, word, 8, out)
+    used -= 64
+    word = if used == 0 { 0 } else { number >> (width - used) }
+  }
+}
+
+inline fn flush(edit out: List<u8>, word: u64, used: Int) {
+  proved require 0 <= used < 64
+
+  claim out.size == old out.size + (used + 7) / 8 and out.starts_with(old out)
+  claim every at in 0..8 * old out.size + used { bit_at(out, at) == written_bit(old out, word, at) }
+
   out.extend(word.le_bytes()[..(used + 7) / 8])
+  proof word_is_written(old out, word, (used + 7) / 8, out)
 }
 
 pub fn unpack(bytes: [u8], count: Size, width: Width) -> List<u64> {
   require bytes.size == size(count, width)
 
-  claim result.size == count and all_fit(result, width)
+  claim result.size == count and holds(bytes, result, width)
 
-  List.filled_by(count, i => {
-    (at, shift) = (i * width / 8, i * width % 8)
-    var number = bytes[at..].load_le64_padded() >> shift
-    if shift + width > 64 { number |= u64(bytes[at + 8]) <<% (64 - shift) }
-    number & mask(width)
-  })
+  List.filled_by(count, i => number_at(bytes, i * width, width))
+}
+
+inline fn number_at(bytes: [u8], position: Int, width: Width) -> u64 {
+  proved require 0 <= position, position + width <= 8 * bytes.size
+
+  claim result <= mask(width)
+  claim every k in 0..width { has_bit(result, k) == bit_at(bytes, position + k) }
+
+  (at, shift) = (position / 8, position % 8)
+  word = bytes[at..].load_le64_padded()
+  spill = if shift + width > 64 { bytes[at + 8] } else { 0 }
+  proof word_is_read(bytes, at, word)
+  proof taking_bits(word, spill, shift, width)
+  ((word >> shift) | (u64(spill) <<% (63 - shift) <<% 1)) & mask(width)
 }
