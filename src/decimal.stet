@@ -209,12 +209,32 @@ pub simd fn Scale.patterns(self, codes: [u64], precision: Precision) -> List<u64
   codes.map(code => precision.pattern(power.value(to_float(base +% Int.wrap(code)))))
 }
 
+pub spec fn Scale.is_written_as(self, bytes: [u8]) -> Bool {
+  bytes.size == parameter_size
+    and bytes[0] == u8.wrap(@places)
+    and bytes[1] == @width
+    and bytes.load_le64(2) == u64.wrap(@base)
+}
+
 pub fn Scale.write(self, edit out: List<u8>) {
+  claim out.starts_with(old out) and @is_written_as(out[old out.size..])
+
   out.extend([u8.wrap(@places), u8(@width)])
   out.put_le64(u64.wrap(@base))
 }
 
 pub fn read(edit input: Cursor) -> Scale {
+  spec bytes = old input.rest
+  claim if succeeds {
+    bytes.size >= parameter_size and input.rest == bytes[parameter_size..]
+  }
+
+  claim every written: Scale {
+    if bytes.size >= parameter_size and written.is_written_as(bytes[..parameter_size]) {
+      succeeds and result == written
+    }
+  }
+
   places = Places.of(i8.wrap(input.u8())) else fail Impossible {}
   width = Width.of(input.u8()) else fail Impossible {}
   base = Digits.of(Int.wrap(input.le64())) else fail Impossible {}

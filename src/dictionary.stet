@@ -48,6 +48,8 @@ inline fn Group.from_key(key: u32) -> Group {
 pub fn search(patterns: [u64], precision: Precision, limit: Int) -> Dictionary? {
   require patterns.size <= block_length
 
+  claim if result is some(found) { found.suits(precision) }
+
   below_prefix = precision.width() - max_prefix_width
   zero_width = min(union(patterns).trailing_zeros(), below_prefix)
 
@@ -58,6 +60,8 @@ pub fn search(patterns: [u64], precision: Precision, limit: Int) -> Dictionary? 
   var groups = group_by_prefix(patterns, below_prefix)
   for prefix_width in reverse 1..=max_prefix_width {
     invariant total(groups) <= patterns.size
+    invariant every group in groups { group.prefix < 1 << prefix_width }
+    invariant if best is some(found) { found.suits(precision) }
 
     suffix_width = precision.width() - prefix_width - zero_width
     if packing.size(patterns.size, suffix_width) >= best_size { break }
@@ -121,6 +125,9 @@ fn shortened(groups: [Group]) -> List<Group> {
   proved require total(groups) <= block_length
 
   claim total(result) <= total(groups)
+  claim every short in result {
+    any group in groups { short.prefix == group.prefix >> 1 }
+  }
 
   var merged = List<Group>(), count = 0
   merged.reserve(groups.size)
@@ -140,6 +147,7 @@ fn shortened(groups: [Group]) -> List<Group> {
 // Returns as many of the largest groups as a dictionary can hold, largest first.
 fn commonest(groups: [Group]) -> List<Group> {
   claim total(result) <= total(groups)
+  claim every group in result { groups.has(group) }
 
   var keys = groups.map(group => group.key())
   numbers.sort_u32s(edit keys)
@@ -199,12 +207,48 @@ pub simd fn Dictionary.patterns(self, codes: [u64]) -> List<u64> {
   })
 }
 
+// Whether a reader accepts this dictionary for floats of this precision.
+pub spec fn Dictionary.suits(self, precision: Precision) -> Bool {
+  width = precision.width() - @suffix_width - @zero_width
+  1 <= width <= max_prefix_width
+    and @index_width <= width
+    and every prefix in @prefixes { prefix < 1 << width }
+}
+
+pub spec fn Dictionary.is_written_as(self, bytes: [u8]) -> Bool {
+  bytes.size == 3 + 2 * @prefixes.size
+    and bytes[0] == @index_width
+    and bytes[1] == @suffix_width
+    and bytes[2] == @zero_width
+    and every i, prefix in @prefixes { bytes.load_le16(3 + 2 * i) == prefix }
+}
+
 pub fn Dictionary.write(self, edit out: List<u8>) {
+  claim out.starts_with(old out) and @is_written_as(out[old out.size..])
+
   out.extend([u8(@index_width), u8(@suffix_width), u8(@zero_width)])
-  for prefix in @prefixes { out.put_le16(prefix) }
+  spec before = out
+  for done, prefix in @prefixes {
+    invariant out.size == before.size + 2 * done and out.starts_with(before)
+    invariant every i in 0..done { out.load_le16(before.size + 2 * i) == @prefixes[i] }
+
+    out.put_le16(prefix)
+  }
 }
 
 pub fn read(edit input: Cursor, precision: Precision) -> Dictionary {
+  spec bytes = old input.rest
+  claim if succeeds {
+    bytes.size >= result.parameter_size() and input.rest == bytes[result.parameter_size()..]
+  }
+
+  claim every written: Dictionary {
+    size = 3 + 2 * written.prefixes.size
+    if written.suits(precision) and bytes.size >= size and written.is_written_as(bytes[..size]) {
+      succeeds and result == written
+    }
+  }
+
   index_width = IndexWidth.of(input.u8()) else fail Impossible {}
   suffix_width = SuffixWidth.of(input.u8()) else fail Impossible {}
   zero_width = ZeroWidth.of(input.u8()) else fail Impossible {}
