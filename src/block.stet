@@ -4,15 +4,13 @@
 must not panic
 
 import cursor { Cursor }
-import ./decimal { Scale }
-import ./dictionary { Dictionary }
+import ./decimal
+import ./dictionary
+import ./exception_list { Exception }
 import ./float { Precision }
-import ./layout { Count, Impossible, Shape, block_length }
-import ./packing { Width }
-
-pub type Method = raw | decimal(Scale) | dictionary(Dictionary)
-
-data Exception { position: u16, pattern: u64 }
+import ./layout { Count, Shape, block_length }
+import ./method as methods { Method }
+import ./packing
 
 pub type Block {
   precision: Precision,
@@ -20,12 +18,11 @@ pub type Block {
   codes: List<u64>,
   exceptions: List<Exception>,
 }
-  claim @exceptions.size <= @codes.size <= block_length
-  claim every exception in @exceptions { exception.position < @codes.size }
+  claim @codes.size <= block_length
 
   // Nothing is lost when the codes and exceptions are cut to their widths.
   claim packing.all_fit(@codes, @method.width(@precision))
-  claim every exception in @exceptions { exception.pattern <= packing.mask(@precision.width()) }
+  claim exception_list.fits(@exceptions, @codes.size, @precision)
 
 // Returns the smallest block that holds these bit patterns. The earlier method wins a tie.
 pub fn smallest(patterns: [u64], precision: Precision) -> Block {
@@ -128,85 +125,13 @@ pub fn Block.write(self, edit out: List<u8>) {
 
   @method.write(edit out)
   packing.pack(@codes, @method.width(@precision), edit out)
-  out.put_le16(u16(@exceptions.size))
-  spec start = out.size
-  for done, exception in @exceptions {
-    invariant out.size == start + done * (2 + @precision.size())
-
-    out.put_le16(exception.position)
-    out.extend(exception.pattern.le_bytes()[..@precision.size()])
-  }
+  exception_list.write(@exceptions, @precision, edit out)
 }
 
 pub fn read(edit input: Cursor, count: Count, precision: Precision) -> Block {
-  method = read_method(edit input, precision)
+  method = methods.read(edit input, precision)
   width = method.width(precision)
   codes = packing.unpack(input.bytes(packing.size(count, width)), count, width)
-
-  exception_count = input.le16()
-  if exception_count > count { fail Impossible {} }
-  var exceptions = List<Exception>()
-  for _ in 0..exception_count {
-    position = input.le16()
-    if position >= count { fail Impossible {} }
-    pattern = if precision is :single { u64(input.le32()) } else { input.le64() }
-    exceptions.push(Exception { position, pattern })
-  }
-
+  exceptions = exception_list.read(edit input, count, precision)
   Block { precision, method, codes, exceptions }
-}
-
-fn Method.codes(self, patterns: [u64], precision: Precision) -> List<u64> {
-  match self {
-    :raw => patterns
-    :decimal(scale) => scale.codes(patterns, precision)
-    :dictionary(entries) => entries.codes(patterns)
-  }
-}
-
-fn Method.patterns(self, codes: [u64], precision: Precision) -> List<u64> {
-  match self {
-    :raw => codes
-    :decimal(scale) => scale.patterns(codes, precision)
-    :dictionary(entries) => entries.patterns(codes)
-  }
-}
-
-fn Method.width(self, precision: Precision) -> Width {
-  match self {
-    :raw => precision.width()
-    :decimal(scale) => scale.width
-    :dictionary(entries) => entries.width()
-  }
-}
-
-fn Method.parameter_size(self) -> u8 {
-  match self {
-    :raw => 0
-    :decimal(_) => decimal.parameter_size
-    :dictionary(entries) => entries.parameter_size()
-  }
-}
-
-fn Method.write(self, edit out: List<u8>) {
-  match self {
-    :raw => out.push(0)
-    :decimal(scale) => {
-      out.push(1)
-      scale.write(edit out)
-    }
-    :dictionary(entries) => {
-      out.push(2)
-      entries.write(edit out)
-    }
-  }
-}
-
-fn read_method(edit input: Cursor, precision: Precision) -> Method {
-  match input.u8() {
-    0 => :raw
-    1 => :decimal(decimal.read(edit input))
-    2 => :dictionary(dictionary.read(edit input, precision))
-    else => fail Impossible {}
-  }
 }
