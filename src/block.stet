@@ -18,7 +18,7 @@ pub type Block {
   codes: List<u64>,
   exceptions: List<Exception>,
 }
-  claim @codes.size <= block_length
+  claim @codes.size <= block_length and @method.suits(@precision)
 
   // Nothing is lost when the codes and exceptions are cut to their widths.
   claim packing.all_fit(@codes, @method.width(@precision))
@@ -56,6 +56,7 @@ fn smaller(take first: Block, take second: Block) -> Block {
 fn encode(patterns: [u64], precision: Precision, take method: Method) -> Block {
   require patterns.size <= block_length
   proved require packing.all_fit(patterns, precision.width())
+  proved require method.suits(precision)
 
   claim result.holds(patterns)
   claim result.codes.size == patterns.size and result.precision == precision
@@ -120,8 +121,19 @@ pub fn Block.shape(self) -> Shape {
 // Returns the number of bytes that `write` appends.
 pub fn Block.size(self) -> Int { @shape().size() }
 
+pub spec fn Block.is_written_as(self, bytes: [u8]) -> Bool {
+  width = @method.width(@precision)
+  start = 1 + @method.parameter_size()
+  end = start + packing.size(@codes.size, width)
+  bytes.size == @size()
+    and @method.is_written_as(bytes[..start])
+    and packing.holds(bytes[start..end], @codes, width)
+    and exception_list.is_written_as(@exceptions, @precision, bytes[end..])
+}
+
 pub fn Block.write(self, edit out: List<u8>) {
   claim out.size == old out.size + @size()
+  claim out.starts_with(old out) and @is_written_as(out[old out.size..])
 
   @method.write(edit out)
   packing.pack(@codes, @method.width(@precision), edit out)
@@ -129,6 +141,17 @@ pub fn Block.write(self, edit out: List<u8>) {
 }
 
 pub fn read(edit input: Cursor, count: Count, precision: Precision) -> Block {
+  spec bytes = old input.rest
+  claim every written: Block {
+    end = written.size()
+    if written.codes.size == count
+        and written.precision == precision
+        and end <= bytes.size
+        and written.is_written_as(bytes[..end]) {
+      succeeds and result == written and input.rest == bytes[end..]
+    }
+  }
+
   method = methods.read(edit input, precision)
   width = method.width(precision)
   codes = packing.unpack(input.bytes(packing.size(count, width)), count, width)

@@ -239,7 +239,9 @@ pub fn Dictionary.write(self, edit out: List<u8>) {
 pub fn read(edit input: Cursor, precision: Precision) -> Dictionary {
   spec bytes = old input.rest
   claim if succeeds {
-    bytes.size >= result.parameter_size() and input.rest == bytes[result.parameter_size()..]
+    result.suits(precision)
+      and bytes.size >= result.parameter_size()
+      and input.rest == bytes[result.parameter_size()..]
   }
 
   claim every written: Dictionary {

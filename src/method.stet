@@ -44,7 +44,22 @@ pub fn Method.parameter_size(self) -> u8 {
   }
 }
 
+// Whether a reader accepts this method for floats of this precision.
+pub spec fn Method.suits(self, precision: Precision) -> Bool {
+  if self is :dictionary(entries) { entries.suits(precision) } else { true }
+}
+
+pub spec fn Method.is_written_as(self, bytes: [u8]) -> Bool {
+  bytes.size == 1 + @parameter_size() and match self {
+    :raw => bytes[0] == 0
+    :decimal(scale) => bytes[0] == 1 and scale.is_written_as(bytes[1..])
+    :dictionary(entries) => bytes[0] == 2 and entries.is_written_as(bytes[1..])
+  }
+}
+
 pub fn Method.write(self, edit out: List<u8>) {
+  claim out.starts_with(old out) and @is_written_as(out[old out.size..])
+
   match self {
     :raw => out.push(0)
     :decimal(scale) => {
@@ -59,6 +74,16 @@ pub fn Method.write(self, edit out: List<u8>) {
 }
 
 pub fn read(edit input: Cursor, precision: Precision) -> Method {
+  claim if succeeds { result.suits(precision) }
+
+  spec bytes = old input.rest
+  claim every written: Method {
+    end = 1 + written.parameter_size()
+    if written.suits(precision) and end <= bytes.size and written.is_written_as(bytes[..end]) {
+      succeeds and result == written and input.rest == bytes[end..]
+    }
+  }
+
   match input.u8() {
     0 => :raw
     1 => :decimal(decimal.read(edit input))

@@ -95,6 +95,11 @@ pub fn unpack(bytes: [u8], count: Size, width: Width) -> List<u64> {
   require bytes.size == size(count, width)
 
   claim result.size == count and holds(bytes, result, width)
+  claim every packed: List<u64> {
+    if packed.size == count and holds(bytes, packed, width) { result == packed }
+  } by {
+    holds_only_one(bytes, result, packed, width)
+  }
 
   List.filled_by(count, i => number_at(bytes, i * width, width))
 }

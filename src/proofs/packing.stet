@@ -72,10 +72,10 @@ proof fn same_bits(a: u64, b: u64, width: Width) {
 }
 
 // Some bytes hold only one list of a given length.
-pub proof fn holds_only_one(bytes: [u8], a: [u64], b: [u64], width: Width) {
-  require holds(bytes, a, width), holds(bytes, b, width), a.size == b.size
+proof fn holds_only_one(bytes: [u8], a: [u64], b: [u64], width: Width) {
+  claim if holds(bytes, a, width) and holds(bytes, b, width) and a.size == b.size { a == b }
 
-  claim a == b
-
-  prove every i in 0..a.size { a[i] == b[i] } by { same_bits(a[i], b[i], width) }
+  if holds(bytes, a, width) and holds(bytes, b, width) and a.size == b.size {
+    prove every i in 0..a.size { a[i] == b[i] } by { same_bits(a[i], b[i], width) }
+  }
 }
