@@ -86,6 +86,9 @@ Error is Shown {
 // Returns the compressed bytes, and a report of each block's method.
 pub fn compress<T: Value>(values: [T]) -> Compressed {
   claim terminates
+  claim any starts: List<Int> {
+    is_stream(result.bytes, patterns_of(values), T.precision, starts)
+  }
 
   // The floats grow by at most a header, and three bytes a block.
   claim result.bytes.size
@@ -100,7 +103,11 @@ pub fn compress<T: Value>(values: [T]) -> Compressed {
   leb128.put(edit bytes, u64(values.size))
 
   spec header_size = bytes.size
-  for index in 0..values.size.ceil_div(block_length) {
+  spec var starts: List<Int> = [header_size]
+  for index in 0..block_count(values.size) {
+    invariant starts.size == index + 1 and starts[0] == header_size and starts[index] == bytes.size
+    invariant has_header(bytes, T.precision, values.size, header_size)
+    invariant has_blocks(bytes, patterns_of(values), T.precision, starts)
     invariant blocks.sum(each => each.count) == min(index * block_length, values.size)
     invariant bytes.size == header_size + blocks.sum(each => each.size)
     invariant bytes.size
@@ -111,8 +118,10 @@ pub fn compress<T: Value>(values: [T]) -> Compressed {
     chosen = block.smallest(patterns, T.precision)
     chosen.write(edit bytes)
     blocks.push(describe(chosen))
+    spec starts = starts + [bytes.size]
   }
 
+  prove is_stream(bytes, patterns_of(values), T.precision, starts)
   Compressed { bytes, report: Report { precision: T.precision, blocks } }
 }
 
@@ -120,20 +129,44 @@ pub fn compress<T: Value>(values: [T]) -> Compressed {
 // that they came in.
 pub fn decompress<T: Value>(bytes: [u8]) -> List<T> fails Error {
   claim terminates
+  claim every original: List<u64> {
+    every starts: List<Int> {
+      if is_stream(bytes, original, T.precision, starts) and can_hold<T>(original) {
+        succeeds and patterns_of(result) == original
+      }
+    }
+  }
 
   var input = cursor.new(bytes), values = List<T>()
   header = read_header(edit input)
   if header.precision != T.precision { fail :wrong_precision(header.precision) }
 
-  read_blocks(edit input, header, stored => {
-    patterns = stored.patterns()
-    if patterns.find_where(pattern => T.from_pattern(pattern).pattern() != pattern) is some(at) {
-      fail Error.nan_would_change(values.size + at)
+  // The header's count may be a lie, so nothing is allocated for it.
+  for index in 0..block_count(header.count) {
+    invariant every original: List<u64> {
+      every starts: List<Int> {
+        if is_stream(bytes, original, T.precision, starts) {
+          header.count == original.size
+            and input.rest == bytes[starts[index]..]
+            and patterns_of(values) == original[..floats_before(index, original.size)]
+        }
+      }
     }
 
-    for pattern in patterns { values.push(T.from_pattern(pattern)) }
-  })
+    stored = read_block(edit input, header, index)
+    patterns = stored.patterns()
+    prove every original: List<u64> {
+      every starts: List<Int> {
+        if is_stream(bytes, original, T.precision, starts) {
+          patterns == block_of(original, index) and input.rest == bytes[starts[index + 1]..]
+        }
+      }
+    }
 
+    append(edit values, patterns)
+  }
+
+  if not input.is_at_end() { fail :trailing_bytes }
   values
 }
 
@@ -143,8 +176,23 @@ pub fn inspect(bytes: [u8]) -> Report fails Error {
 
   var input = cursor.new(bytes), blocks = List<BlockReport>()
   header = read_header(edit input)
-  read_blocks(edit input, header, stored => blocks.push(describe(stored)))
+  for index in 0..block_count(header.count) {
+    blocks.push(describe(read_block(edit input, header, index)))
+  }
+
+  if not input.is_at_end() { fail :trailing_bytes }
   Report { precision: header.precision, blocks }
+}
+
+fn append<T: Value>(edit values: List<T>, patterns: [u64]) fails Error {
+  claim succeeds == can_hold<T>(patterns)
+  claim if succeeds { patterns_of(values) == patterns_of(old values) + patterns }
+
+  if patterns.find_where(pattern => T.from_pattern(pattern).pattern() != pattern) is some(at) {
+    fail :nan_would_change(values.size + at)
+  }
+
+  values.append(patterns.map(pattern => T.from_pattern(pattern)))
 }
 
 fn describe(stored: Block) -> BlockReport {
@@ -167,6 +215,15 @@ fn describe(stored: Block) -> BlockReport {
 data Header { precision: Precision, count: Size }
 
 fn read_header(edit input: Cursor) -> Header fails Error {
+  spec bytes = old input.rest
+  claim every header: Header {
+    every end: Size {
+      if has_header(bytes, header.precision, header.count, end) {
+        succeeds and result == header and input.rest == bytes[end..]
+      }
+    }
+  }
+
   {
     if input.bytes(signature.size) != signature { fail Error.unknown_format }
     precision: Precision = match input.u8() {
@@ -181,19 +238,63 @@ fn read_header(edit input: Cursor) -> Header fails Error {
   }
 }
 
-// Calls `visit` with each block. The header's count may be a lie, so nothing is allocated for it.
-inline fn read_blocks<E>(edit input: Cursor, header: Header, visit: fn(Block) fails E) {
-  for start in 0..header.count by block_length {
-    count = min(header.count - start, block_length)
-    stored = block.read(edit input, count, header.precision) catch problem {
-      match problem {
-        cursor.Error(_) => fail Error.truncated
-        Impossible(_) => fail Error.bad_block(start / block_length)
+fn read_block(edit input: Cursor, header: Header, index: Size) -> Block fails Error {
+  proved require index < block_count(header.count)
+
+  spec bytes = old input.rest
+  claim every end: Size {
+    every patterns: List<u64> {
+      if patterns.size == min(header.count - index * block_length, block_length)
+          and end <= bytes.size
+          and block.stores(bytes[..end], patterns, header.precision) {
+        succeeds and result.holds(patterns) and input.rest == bytes[end..]
       }
     }
-
-    visit(stored)
   }
 
-  if not input.is_at_end() { fail Error.trailing_bytes }
+  count = min(header.count - index * block_length, block_length)
+  block.read(edit input, count, header.precision) catch problem {
+    match problem {
+      cursor.Error(_) => fail Error.truncated
+      Impossible(_) => fail Error.bad_block(index)
+    }
+  }
+}
+
+fn block_count(float_count: Size) -> Size { float_count.ceil_div(block_length) }
+
+// Whether the bytes hold these bit patterns. `starts` has each block's offset, and then their end.
+pub spec fn is_stream(bytes: [u8], patterns: [u64], precision: Precision, starts: [Int]) -> Bool {
+  starts.size == patterns.size.ceil_div(block_length) + 1
+    and starts[starts.size - 1] == bytes.size
+    and has_header(bytes, precision, patterns.size, starts[0])
+    and has_blocks(bytes, patterns, precision, starts)
+}
+
+spec fn has_header(bytes: [u8], precision: Precision, count: Int, end: Int) -> Bool {
+  4 < end <= bytes.size
+    and bytes[..3] == signature
+    and bytes[3] == precision.size()
+    and bytes[4..end] == leb128.encoding(count)
+}
+
+spec fn has_blocks(bytes: [u8], patterns: [u64], precision: Precision, starts: [Int]) -> Bool {
+  every i in 0..starts.size - 1 {
+    0 <= starts[i] <= starts[i + 1] <= bytes.size
+      and block.stores(bytes[starts[i]..starts[i + 1]], block_of(patterns, i), precision)
+  }
+}
+
+spec fn block_of(patterns: [u64], index: Int) -> [u64] {
+  require index >= 0
+
+  patterns[floats_before(index, patterns.size)..floats_before(index + 1, patterns.size)]
+}
+
+spec fn floats_before(index: Int, count: Int) -> Int { min(index * block_length, count) }
+
+pub spec fn patterns_of<T: Value>(values: [T]) -> [u64] { values.map(value => value.pattern()) }
+
+pub spec fn can_hold<T: Value>(patterns: [u64]) -> Bool {
+  every pattern in patterns { T.from_pattern(pattern).pattern() == pattern }
 }

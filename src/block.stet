@@ -131,6 +131,16 @@ pub spec fn Block.is_written_as(self, bytes: [u8]) -> Bool {
     and exception_list.is_written_as(@exceptions, @precision, bytes[end..])
 }
 
+// Whether these are the bytes of a block that holds these bit patterns.
+pub spec fn stores(bytes: [u8], patterns: [u64], precision: Precision) -> Bool {
+  any block: Block {
+    block.precision == precision
+      and block.codes.size == patterns.size
+      and block.holds(patterns)
+      and block.is_written_as(bytes)
+  }
+}
+
 pub fn Block.write(self, edit out: List<u8>) {
   claim out.size == old out.size + @size()
   claim out.starts_with(old out) and @is_written_as(out[old out.size..])
