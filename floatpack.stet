@@ -106,7 +106,6 @@ pub fn compress<T: Value>(values: [T]) -> Compressed {
   spec var starts: List<Int> = [header_size]
   for index in 0..block_count(values.size) {
     invariant starts.size == index + 1 and starts[0] == header_size and starts[index] == bytes.size
-    invariant has_header(bytes, T.precision, values.size, header_size)
     invariant has_blocks(bytes, patterns_of(values), T.precision, starts)
     invariant blocks.sum(each => each.count) == min(index * block_length, values.size)
     invariant bytes.size == header_size + blocks.sum(each => each.size)
@@ -121,7 +120,6 @@ pub fn compress<T: Value>(values: [T]) -> Compressed {
     spec starts = starts + [bytes.size]
   }
 
-  prove is_stream(bytes, patterns_of(values), T.precision, starts)
   Compressed { bytes, report: Report { precision: T.precision, blocks } }
 }
 

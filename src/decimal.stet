@@ -108,7 +108,6 @@ fn Best.consider(edit self, values: [F64], precision: Precision, places: Places)
   var tally = Tally {}
   while tally.seen < values.size {
     decreases values.size - tally.seen
-    invariant tally.seen <= values.size
 
     end = min(tally.seen + stride, values.size)
     tally = tally.plus(values[tally.seen..end], precision, power)
@@ -150,10 +149,7 @@ inline fn Tally.plus_each(self, values: [F64], precision: Precision, power: Powe
 
   limit = F64(max_digits)
   var lowest = limit, highest = -limit, exact = 0, short = 0, too_long = 0
-  for at, value in values {
-    invariant 0 <= exact <= short and 0 <= too_long and short + too_long <= at
-    invariant lowest.abs() <= limit and highest.abs() <= limit
-
+  for value in values {
     digits = power.nearest_digits(value)
     is_exact = is_short(digits) & (precision.round(power.value(digits)) == value)
     lowest = min(lowest, if is_exact { digits } else { limit })

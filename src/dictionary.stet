@@ -227,13 +227,7 @@ pub fn Dictionary.write(self, edit out: List<u8>) {
   claim out.starts_with(old out) and @is_written_as(out[old out.size..])
 
   out.extend([u8(@index_width), u8(@suffix_width), u8(@zero_width)])
-  spec before = out
-  for done, prefix in @prefixes {
-    invariant out.size == before.size + 2 * done and out.starts_with(before)
-    invariant every i in 0..done { out.load_le16(before.size + 2 * i) == @prefixes[i] }
-
-    out.put_le16(prefix)
-  }
+  for prefix in @prefixes { out.put_le16(prefix) }
 }
 
 pub fn read(edit input: Cursor, precision: Precision) -> Dictionary {

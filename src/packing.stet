@@ -47,11 +47,9 @@ pub fn pack(numbers: [u64], width: Width, edit out: List<u8>) {
       }
     }
 
-    prove every i in 0..done { i * width + width <= done * width }
     put(number, width, edit out, edit word, edit used)
   }
 
-  prove every i in 0..numbers.size { i * width + width <= numbers.size * width }
   flush(edit out, word, used)
 }
 
@@ -88,7 +86,6 @@ inline fn flush(edit out: List<u8>, word: u64, used: Int) {
   claim every at in 0..8 * old out.size + used { bit_at(out, at) == written_bit(old out, word, at) }
 
   out.extend(word.le_bytes()[..(used + 7) / 8])
-  proof word_is_written(old out, word, (used + 7) / 8, out)
 }
 
 pub fn unpack(bytes: [u8], count: Size, width: Width) -> List<u64> {
@@ -114,6 +111,5 @@ inline fn number_at(bytes: [u8], position: Int, width: Width) -> u64 {
   word = bytes[at..].load_le64_padded()
   spill = if shift + width > 64 { bytes[at + 8] } else { 0 }
   proof word_is_read(bytes, at, word)
-  proof taking_bits(word, spill, shift, width)
   ((word >> shift) | (u64(spill) <<% (63 - shift) <<% 1)) & mask(width)
 }

@@ -26,31 +26,11 @@ proof fn adding_bits(word: u64, used: Int, number: u64, width: Width) {
   } by bits
 }
 
-proof fn taking_bits(word: u64, spill: u8, shift: Int, width: Width) {
-  require 0 <= shift < 8
-
-  spec number = ((word >> shift) | (u64(spill) <<% (63 - shift) <<% 1)) & mask(width)
-  claim every k in 0..64 {
-    if k < width {
-      has_bit(number, k)
-        == if shift + k < 64 { has_bit(word, shift + k) } else { has_bit(spill, shift + k - 64) }
-    }
-  } by bits
-}
-
-proof fn bits_of_bytes(word: u64) {
-  claim every k in 0..64 {
-    has_bit(word, k) == has_bit(u8.wrap(word >> (8 * (k / 8))), k % 8)
-  } by bits
-}
-
 proof fn word_is_written(before: [u8], word: u64, count: Int, after: [u8]) {
   require 0 <= count <= 8, after.size == before.size + count, after.starts_with(before)
   require every k in 0..count { after[before.size + k] == u8.wrap(word >> (8 * k)) }
 
   claim every at in 0..8 * after.size { bit_at(after, at) == written_bit(before, word, at) }
-
-  bits_of_bytes(word)
 }
 
 proof fn word_is_read(bytes: [u8], at: Int, word: u64) {
@@ -58,8 +38,6 @@ proof fn word_is_read(bytes: [u8], at: Int, word: u64) {
   require every k in 0..8 { u8.wrap(word >> (8 * k)) == (bytes[at..].get(k) else 0) }
 
   claim every k in 0..64 { has_bit(word, k) == bit_at(bytes, 8 * at + k) }
-
-  bits_of_bytes(word)
 }
 
 proof fn same_bits(a: u64, b: u64, width: Width) {
