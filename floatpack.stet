@@ -86,6 +86,8 @@ Error is Shown {
 // Returns the compressed bytes, and a report of each block's method.
 pub fn compress<T: Value>(values: [T]) -> Compressed {
   claim terminates
+
+  // The bytes hold the floats. proved.stet joins this to what `decompress` claims.
   claim any starts: List<Int> {
     is_stream(result.bytes, patterns_of(values), T.precision, starts)
   }
@@ -127,6 +129,8 @@ pub fn compress<T: Value>(values: [T]) -> Compressed {
 // that they came in.
 pub fn decompress<T: Value>(bytes: [u8]) -> List<T> fails Error {
   claim terminates
+
+  // Bytes that hold some floats give just those floats, if a T can keep their bits.
   claim every original: List<u64> {
     every starts: List<Int> {
       if is_stream(bytes, original, T.precision, starts) and can_hold<T>(original) {

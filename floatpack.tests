@@ -95,6 +95,7 @@ test "bytes that are cut short anywhere, or go on too long, are refused" {
   bytes = compress(odd_doubles).bytes
   for size in 0..bytes.size { expect decompress<u64>(bytes[..size]) fails :truncated }
   expect decompress<u64>(bytes + [0]) fails :trailing_bytes
+  expect inspect(bytes + [0]) fails :trailing_bytes
 }
 
 test "an impossible header is refused" {
@@ -206,8 +207,9 @@ test "noise is stored raw, and grows by three bytes a block" {
 }
 
 test "a dictionary block that's impossible or cut short is refused" {
-  // The index's width, prefixes of 0, 1 and 17 bits, the zeros, and a prefix of over 12 bits.
-  for (at, byte) in [(6, 5), (7, 16), (7, 15), (8, 43), (8, 49), (10, 0x10)] {
+  // The index's width, prefixes of 0 and 1 bits, the suffix's width, prefixes of 17 bits, too many
+  // zeros, and a prefix that's too large for its 12 bits.
+  for (at, byte) in [(6, 5), (7, 16), (7, 15), (7, 64), (8, 43), (8, 49), (10, 0x10)] {
     var bytes = copy dictionary_sample
     bytes[at] = u8(byte)
     expect decompress<F64>(bytes) fails :bad_block(0)
@@ -217,4 +219,17 @@ test "a dictionary block that's impossible or cut short is refused" {
   for size in 0..dictionary_sample.size {
     expect inspect(dictionary_sample[..size]) fails :truncated
   }
+}
+
+test "a failure names the block that's damaged" {
+  var bytes = compress(noise(2048)).bytes
+  bytes[6 + 8195] = 3
+  expect inspect(bytes) fails :bad_block(1)
+}
+
+test "reports and failures print in words" {
+  expect "{round_trip(noise(1))[0]}" == "1 float in 11 bytes: raw, 64 bits each, 0 exceptions"
+  expect "{Error.bad_block(1)}" == "block 1 is damaged"
+  expect "{Error.wrong_precision(:single)}" == "these floats have 32 bits, so ask for such a type"
+  expect "{Error.nan_would_change(7)}" == "float 7 is a NaN that only a u64 or a u32 can keep"
 }
