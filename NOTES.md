@@ -19,3 +19,9 @@
 5. No input crashes or hangs my program, whether it's odd floats or damaged bytes.
 
 ## Other rules
+- If two methods give the same size, raw wins over decimal, and decimal over dictionary.
+- A block doesn't depend on any other, so the same floats always give the same block.
+- Floats and their bit patterns give the same bytes, and either type can read them.
+- Asking for the other precision fails, even where F32s could be widened exactly.
+- A decimal block keeps every float that converts, so one far from the rest widens all of its codes.
+- A few floats are stored raw if a method's parameters would cost more than it saves.
