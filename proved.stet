@@ -19,13 +19,23 @@ pub fn u32s_come_back(patterns: [u32]) -> Bool {
 pub fn f64s_come_back(values: [F64]) -> Bool {
   claim succeeds and result
 
+  // A float's own pattern is never a NaN that its type would change.
+  prove floatpack.can_hold<F64>(floatpack.patterns_of(values))
   restored = floatpack.decompress<F64>(floatpack.compress(values).bytes)
+
+  // Without this step, the search for a proof runs close to its limit.
+  prove floatpack.patterns_of(restored) == floatpack.patterns_of(values)
   restored.map(value => value.bits()) == values.map(value => value.bits())
 }
 
 pub fn f32s_come_back(values: [F32]) -> Bool {
   claim succeeds and result
 
+  // A float's own pattern is never a NaN that its type would change.
+  prove floatpack.can_hold<F32>(floatpack.patterns_of(values))
   restored = floatpack.decompress<F32>(floatpack.compress(values).bytes)
+
+  // Without this step, the search for a proof runs close to its limit.
+  prove floatpack.patterns_of(restored) == floatpack.patterns_of(values)
   restored.map(value => value.bits()) == values.map(value => value.bits())
 }

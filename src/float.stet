@@ -32,6 +32,7 @@ pub trait Value: Plain + Copy {
   const precision: Precision
 
   pattern(self) -> u64
+    claim Self.precision is :double or result <= u32.max_value()
 
   // A single-precision float only uses the low 32 bits.
   from_pattern(pattern: u64) -> Self
