@@ -1,5 +1,5 @@
-// Compares each block with the smallest that a slow model finds by trying everything. The model is
-// written from FORMAT.md, and calls none of the package's code.
+// Compares each block's method and size with those that a slow model finds by trying everything.
+// The model is written from FORMAT.md, and calls none of the package's code.
 
 import floatpack
 import random { Rng }
@@ -52,17 +52,39 @@ fn dictionary_size(patterns: [u64], float_width: Int, prefix_width: Int) -> Int 
   smallest
 }
 
-fn smallest_size(patterns: [u64], float_width: Int) -> Int {
-  var smallest = block_size(patterns.size, 0, float_width, 0, float_width)
+// In the order that wins a tie.
+type Kind = raw | decimal | dictionary
+
+// Returns the least that each kind of block can take.
+fn least_sizes(patterns: [u64], float_width: Int) -> [Int; 3] {
+  var decimal = Int.max_value(), dictionary = Int.max_value()
   for places in -22..=22 {
-    smallest = min(smallest, decimal_size(patterns, float_width, places))
+    decimal = min(decimal, decimal_size(patterns, float_width, places))
   }
 
   for prefix_width in 1..=16 {
-    smallest = min(smallest, dictionary_size(patterns, float_width, prefix_width))
+    dictionary = min(dictionary, dictionary_size(patterns, float_width, prefix_width))
   }
 
-  smallest
+  [block_size(patterns.size, 0, float_width, 0, float_width), decimal, dictionary]
+}
+
+fn winner(patterns: [u64], float_width: Int) -> (Kind, Int) {
+  sizes = least_sizes(patterns, float_width)
+  var best = Kind.raw
+  for kind in Kind.all {
+    if sizes[Int(kind)] < sizes[Int(best)] { best = kind }
+  }
+
+  (best, sizes[Int(best)])
+}
+
+fn kind_of(method: floatpack.Method) -> Kind {
+  match method {
+    :raw => :raw
+    :decimal(_) => :decimal
+    :dictionary(_) => :dictionary
+  }
 }
 
 type Source =
@@ -102,8 +124,8 @@ fn check<T: floatpack.Value + Equal>(values: [T], patterns: [u64], float_width: 
   compressed = floatpack.compress(values)
   expect floatpack.decompress<T>(compressed.bytes) == values
   expect floatpack.inspect(compressed.bytes) == compressed.report
-  expect compressed.report.blocks.map(block => block.size)
-    == patterns.chunks(1024).map(block => smallest_size(block, float_width))
+  expect compressed.report.blocks.map(block => (kind_of(block.method), block.size))
+    == patterns.chunks(1024).map(block => winner(block, float_width))
 }
 
 // Checks a block of each mixture, one after the other, in both precisions.
@@ -156,4 +178,33 @@ test "full blocks of everyday mixtures are the smallest there are" {
     1024,
     1,
   )
+}
+
+// Returns the least sizes by raw, decimal and dictionary, and the kind that the package chose.
+fn contest<T: floatpack.Value>(values: [T]) -> ([Int; 3], Kind) {
+  sizes = least_sizes(values.map(value => value.pattern()), T.precision.width())
+  (sizes, kind_of(floatpack.compress(values).report.blocks[0].method))
+}
+
+test "raw wins a tie with either method, and decimal wins a tie with a dictionary" {
+  expect contest([4.0, 7.0, 5.0, 1.0, 6.0, 3.0, 6.0]) == ([59, 16, 16], :decimal)
+  expect contest([F32(0.1), 0.2, 0.9]) == ([15, 15, 18], :raw)
+  expect contest([u64(0x4009_21fb_5500_0000)]) == ([11, 23, 11], :raw)
+}
+
+test "a method wins if it's smaller by a byte" {
+  expect contest([4.0, 7.0, 5.0, 1.0, 6.0, 3.0]) == ([51, 16, 15], :dictionary)
+  expect contest([F32(0.1), 0.2, 0.4]) == ([15, 14, 18], :decimal)
+  expect contest([u64(0x4009_21fb_0000_0000)]) == ([11, 23, 10], :dictionary)
+}
+
+// Larger blocks seldom tie.
+test "a few small numbers take the method that the model does" (seed: u16) {
+  var rng = random.new(seed)
+  for count in 1..=12 {
+    (limit, divisor) = (2 << rng.below(10), F64(10.pow(rng.below(2))))
+    values = List.filled_by(count, _ => F64(rng.below(limit)) / divisor)
+    check(values, values.map(value => value.bits()), 64)
+    check(values.map(value => F32(value)), values.map(value => u64(F32(value).bits())), 32)
+  }
 }
