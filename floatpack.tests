@@ -126,6 +126,40 @@ test "a decimal block, worked by hand" {
   ]
 }
 
+test "a decimal block of F32s, worked by hand" {
+  // 2 places, 4 bits and a base of 1995. The codes are 4, 0, 0, 10, 15 and 5, and the infinity is
+  // at position 2.
+  bytes = concat([
+    ['F', 'P', 1, 4, 6],
+    [1, 2, 4, 0xcb, 0x07, 0, 0, 0, 0, 0, 0],
+    [0x04, 0xa0, 0x5f],
+    [1, 0, 2, 0, 0, 0, 0x80, 0x7f],
+  ])
+
+  values = [F32(19.99), 19.95, F32.infinity(), 20.05, 20.1, 20.0]
+  expect compress(values).bytes == bytes
+  expect round_trip(values) == [
+    BlockReport { method: :decimal(2), count: 6, bits_per_value: 4, exception_count: 1, size: 22 },
+  ]
+}
+
+test "a decimal block that counts hundreds, worked by hand" {
+  // -2 places, 2 bits and a base of -1. The codes are 3, 0, 1 and 2.
+  block: List<u8> = [
+    1, 0xfe, 2, 0xff, 0xff, 0xff, 0xff, 0xff, 0xff, 0xff, 0xff, 0b10_01_00_11, 0, 0,
+  ]
+  expect decompress<F32>(concat([['F', 'P', 1, 4, 4], block])) == [200.0, -100.0, 0.0, 100.0]
+  expect decompress<F64>(concat([['F', 'P', 1, 8, 4], block])) == [200.0, -100.0, 0.0, 100.0]
+}
+
+test "a decimal is rounded to an F64, and then again to an F32" {
+  // The F64 nearest to 1.00000661611557 is halfway between two F32s, so the tie goes to the even
+  // one, though the decimal itself is nearer to the other.
+  bytes: List<u8> = ['F', 'P', 1, 4, 1, 1, 14, 0, 0x25, 0xa4, 0xe9, 0x37, 0xf3, 0x5a, 0, 0, 0, 0]
+  expect decompress<u32>(bytes) == [0x3f80_0038]
+  expect singles(["1.00000661611557"])[0].bits() == 0x3f80_0037
+}
+
 test "decimals of up to 15 digits are all found, at every power of ten" {
   for places in -22..=22 {
     for largest in [999, 999_999_999_999_999] {
@@ -181,6 +215,50 @@ test "a dictionary block, worked by hand" {
   patterns = [u64(0x7e01), 0x7e0e, 0x0107, 0x7e09, 0x0108].map(top => top << 48)
   expect decompress<u64>(dictionary_sample) == patterns
   expect compress(patterns).bytes == dictionary_sample
+}
+
+test "a dictionary block of F32s, worked by hand" {
+  // A 1-bit index, a 23-bit suffix and no zeros. The prefixes are a sign and an exponent: 0x07f for
+  // the floats from 1 to 2, and 0x180 for those from -2 to -4. Each code takes three bytes.
+  bytes = concat([
+    ['F', 'P', 1, 4, 8],
+    [2, 1, 23, 0, 0x7f, 0x00, 0x80, 0x01],
+    [0xf3, 0x04, 0x35, 0xd7, 0xb3, 0x5d, 0xdb, 0x0f, 0xc9, 0xbd, 0x1b, 0x4f],
+    [0x54, 0xf8, 0xad, 0x00, 0xdd, 0x19, 0xbd, 0x1b, 0x8f, 0x91, 0x89, 0x0a],
+    [0, 0],
+  ])
+
+  patterns: List<u32> = [
+    0x3fb5_04f3, 0x3fdd_b3d7, 0xc049_0fdb, 0x3fcf_1bbd,
+    0xc02d_f854, 0x3f99_dd00, 0xc00f_1bbd, 0x3f8a_8991,
+  ]
+
+  expect compress(patterns).bytes == bytes
+  expect round_trip(patterns) == [
+    BlockReport {
+      method: :dictionary(9),
+      count: 8,
+      bits_per_value: 24,
+      exception_count: 0,
+      size: 34,
+    },
+  ]
+}
+
+test "two blocks of F32s, worked by hand" {
+  // The count is 1,025. The first block has one prefix, no suffix, 16 zeros and two exceptions,
+  // which are at positions 1 and 1,023. The second is raw.
+  bytes = concat([
+    ['F', 'P', 1, 4, 0x81, 0x08],
+    [2, 0, 0, 16, 0xc0, 0xff],
+    [2, 0, 1, 0, 0, 0, 0x80, 0x3f, 0xff, 0x03, 0, 0, 0, 0x80],
+    [0, 0xdb, 0x0f, 0x49, 0x40, 0, 0],
+  ])
+
+  var patterns = List.filled(1025, u32(0xffc0_0000))
+  (patterns[1], patterns[1023], patterns[1024]) = (0x3f80_0000, 0x8000_0000, 0x4049_0fdb)
+  expect compress(patterns).bytes == bytes
+  expect round_trip(patterns).map(each => each.method) == [:dictionary(16), :raw]
 }
 
 fn bell_curve(count: Size) -> List<F64> {
