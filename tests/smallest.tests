@@ -2,14 +2,11 @@
 // The model is written from FORMAT.md, and calls none of the package's code.
 
 import floatpack
-import random { Rng }
+import random
+import ./columns { Source, Sources, mixture, pattern_of }
 
 fn block_size(count: Int, parameters: Int, width: Int, exceptions: Int, float_width: Int) -> Int {
   1 + parameters + (count * width).ceil_div(8) + 2 + exceptions * (2 + float_width / 8)
-}
-
-fn pattern_of(value: F64, float_width: Int) -> u64 {
-  if float_width == 32 { F32(value).bits() } else { value.bits() }
 }
 
 fn decimal_size(patterns: [u64], float_width: Int, places: Int) -> Int {
@@ -87,39 +84,6 @@ fn kind_of(method: floatpack.Method) -> Kind {
   }
 }
 
-type Source =
-  | decimals(places: Places, digits: DigitCount)
-  | bell_curve(Places)
-  | binary_fractions
-  | constant(F64)
-  | noise
-
-type Places = Int where -24 <= it <= 24
-type DigitCount = Int where 1 <= it <= 17
-
-fn Source.draw(self, edit rng: Rng, float_width: Int) -> u64 {
-  value = match self {
-    :decimals(places, digits) => {
-      F64.from_decimal(rng.below(10.pow(digits)) - 10.pow(digits - 1), -places)
-    }
-    :bell_curve(places) => rng.normal() * F64.from_decimal(1, -places)
-    :binary_fractions => F64(rng.below(4096)) / 256.0
-    :constant(number) => number
-    :noise => return rng.next() >> (64 - float_width)
-  }
-
-  pattern_of(value, float_width)
-}
-
-// Each source is drawn about a third as often as the one before.
-fn mixture(sources: [Source], count: Size, float_width: Int, edit rng: Rng) -> List<u64> {
-  List.filled_by(count, _ => {
-    var choice = 0
-    while choice + 1 < sources.size and rng.below(3) == 0 { choice += 1 }
-    sources[choice].draw(edit rng, float_width)
-  })
-}
-
 fn check<T: floatpack.Value + Equal>(values: [T], patterns: [u64], float_width: Int) {
   compressed = floatpack.compress(values)
   expect floatpack.decompress<T>(compressed.bytes) == values
@@ -145,8 +109,6 @@ fn check_blocks(mixtures: [List<Source>], last_count: Size, seed: Int) {
     }
   }
 }
-
-type Sources = List<Source> where 1 <= it.size <= 4
 
 test "a short block is the smallest there is" (sources: Sources, count: u8, seed: u16) {
   check_blocks([sources], count, seed)

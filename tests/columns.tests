@@ -1,0 +1,41 @@
+// Draws columns of floats, as bit patterns, for the other tests.
+
+import random { Rng }
+
+pub type Source =
+  | decimals(places: Places, digits: DigitCount)
+  | bell_curve(Places)
+  | binary_fractions
+  | constant(F64)
+  | noise
+
+pub type Sources = List<Source> where 1 <= it.size <= 4
+pub type Places = Int where -24 <= it <= 24
+pub type DigitCount = Int where 1 <= it <= 17
+
+fn Source.draw(self, edit rng: Rng, float_width: Int) -> u64 {
+  value = match self {
+    :decimals(places, digits) => {
+      F64.from_decimal(rng.below(10.pow(digits)) - 10.pow(digits - 1), -places)
+    }
+    :bell_curve(places) => rng.normal() * F64.from_decimal(1, -places)
+    :binary_fractions => F64(rng.below(4096)) / 256.0
+    :constant(number) => number
+    :noise => return rng.next() >> (64 - float_width)
+  }
+
+  pattern_of(value, float_width)
+}
+
+// Each source is drawn about a third as often as the one before.
+pub fn mixture(sources: [Source], count: Size, float_width: Int, edit rng: Rng) -> List<u64> {
+  List.filled_by(count, _ => {
+    var choice = 0
+    while choice + 1 < sources.size and rng.below(3) == 0 { choice += 1 }
+    sources[choice].draw(edit rng, float_width)
+  })
+}
+
+pub fn pattern_of(value: F64, float_width: Int) -> u64 {
+  if float_width == 32 { F32(value).bits() } else { value.bits() }
+}

@@ -1,0 +1,145 @@
+// A slow reader that's written from FORMAT.md alone. It calls none of the package's code, and only
+// borrows the report's types, so a change that the package makes to both its writer and its reader
+// still shows. Change it only when FORMAT.md changes.
+
+import floatpack { BlockReport, Method, Report }
+
+pub data Contents { patterns: List<u64>, report: Report }
+
+// Returns none if the bytes break a rule.
+pub fn read(bytes: [u8]) -> Contents? {
+  read_all(bytes) catch Refused(_) { return none }
+}
+
+data Refused {}
+
+fn insist(rule: Bool) {
+  if not rule { fail Refused {} }
+}
+
+type Bits { bytes: [u8], position: Int = 0 }
+
+// Reads lowest bit first, which also makes a number of several bytes little-endian.
+fn Bits.next(edit self, width: Int) -> u64 {
+  var number = u64(0)
+  for bit in 0..width {
+    byte = @bytes.get(@position / 8) else fail Refused {}
+    number |= u64((byte >> (@position % 8)) & 1) << bit
+    @position += 1
+  }
+
+  number
+}
+
+fn Bits.byte(edit self) -> Int { Int(@next(8)) }
+
+fn read_all(bytes: [u8]) -> Contents {
+  var input = Bits { bytes }
+  for expected in [Int('F'), Int('P'), 1] { insist(input.byte() == expected) }
+  float_width = 8 * input.byte()
+  insist(float_width == 32 or float_width == 64)
+
+  count = read_count(edit input)
+  var patterns = List<u64>(), blocks = List<BlockReport>()
+  while patterns.size < count {
+    (floats, block) = read_block(edit input, min(count - patterns.size, 1024), float_width)
+    patterns.extend(floats)
+    blocks.push(block)
+  }
+
+  insist(input.position == 8 * bytes.size)
+  Contents {
+    patterns,
+    report: Report { precision: if float_width == 32 { :single } else { :double }, blocks },
+  }
+}
+
+fn read_count(edit input: Bits) -> Int {
+  var count = 0
+  for group in 0..9 {
+    count += Int(input.next(7)) << (7 * group)
+    if input.next(1) == 0 { return count }
+  }
+
+  fail Refused {}
+}
+
+// What a block's method makes of its codes.
+data Decoded { method: Method, width: Int, patterns: List<u64> }
+
+fn read_block(edit input: Bits, count: Size, float_width: Int) -> (List<u64>, BlockReport) {
+  start = input.position
+  var decoded = match input.byte() {
+    0 => Decoded {
+      method: :raw,
+      width: float_width,
+      patterns: read_codes(edit input, count, float_width),
+    }
+    1 => read_decimals(edit input, count, float_width)
+    2 => read_dictionary(edit input, count, float_width)
+    else => fail Refused {}
+  }
+
+  exception_count = Int(input.next(16))
+  insist(exception_count <= count)
+  for _ in 0..exception_count {
+    position = Int(input.next(16))
+    insist(position < count)
+    decoded.patterns[position] = input.next(float_width)
+  }
+
+  report = BlockReport {
+    method: decoded.method,
+    count,
+    bits_per_value: decoded.width,
+    exception_count,
+    size: (input.position - start) / 8,
+  }
+
+  (decoded.patterns, report)
+}
+
+fn read_codes(edit input: Bits, count: Size, width: Int) -> List<u64> {
+  var codes = List<u64>()
+  for _ in 0..count { codes.push(input.next(width)) }
+  while input.position % 8 != 0 { _ = input.next(1) }
+  codes
+}
+
+fn is_short(digits: Int) -> Bool { -1_000_000_000_000_000 < digits < 1_000_000_000_000_000 }
+
+fn read_decimals(edit input: Bits, count: Size, float_width: Int) -> Decoded {
+  places = Int(i8.wrap(input.byte()))
+  width = input.byte()
+  base = Int.wrap(input.next(64))
+  insist(-22 <= places <= 22 and width <= 51 and is_short(base))
+
+  var patterns = List<u64>()
+  for code in read_codes(edit input, count, width) {
+    digits = base + Int(code)
+    nearest = F64.from_decimal(digits, -places)
+    patterns.push(if float_width == 32 { F32(nearest).bits() } else { nearest.bits() })
+  }
+
+  Decoded { method: :decimal(places), width, patterns }
+}
+
+fn read_dictionary(edit input: Bits, count: Size, float_width: Int) -> Decoded {
+  index_width = input.byte()
+  suffix_width = input.byte()
+  zeros = input.byte()
+  prefix_width = float_width - suffix_width - zeros
+  insist(1 <= prefix_width <= 16 and index_width <= min(4, prefix_width) and zeros <= 48)
+
+  var prefixes = List<u64>()
+  for _ in 0..1 << index_width { prefixes.push(input.next(16)) }
+  insist(prefixes.all(prefix => prefix.bit_width() <= prefix_width))
+
+  width = index_width + suffix_width
+  patterns = read_codes(edit input, count, width).map(code => {
+    (index, suffix) = (code >> suffix_width, code % (u64(1) << suffix_width))
+    ((prefixes[Int(index)] << suffix_width) + suffix) << zeros
+  })
+
+  Decoded { method: :dictionary(prefix_width), width, patterns }
+}
