@@ -1,11 +1,11 @@
 # The format
-Numbers of several bytes are little-endian.
+Numbers of several bytes are little-endian. A reader refuses bytes that break any rule on this page.
 
 | Bytes | Field |
 |-|-|
 | 3 | `F`, `P` and the version, which is 1 |
 | 1 | The size of a float: 4 or 8 |
-| 1 to 10 | The number of floats, in LEB128 |
+| 1 to 9 | The number of floats, up to 2^56, in as few LEB128 bytes as it takes |
 | The rest | A block for each 1,024 floats, and one for any that are left over |
 
 ## A block

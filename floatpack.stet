@@ -234,10 +234,21 @@ fn read_header(edit input: Cursor) -> Header fails Error {
       else => fail Error.unknown_format
     }
 
-    Header { precision, count: input.varint_size() }
+    Header { precision, count: read_count(edit input) }
   } catch cursor.Error(problem) {
     fail if problem.kind is :truncated { Error.truncated } else { Error.unknown_format }
   }
+}
+
+// A count that's longer than it needs to be is refused. One flipped bit can make it so, and it has
+// then swallowed the first byte of a block.
+fn read_count(edit input: Cursor) -> Size {
+  bytes = input.rest
+  count = input.varint_size()
+  var shortest = List<u8>()
+  leb128.put(edit shortest, u64(count))
+  if bytes[..bytes.size - input.remaining()] != shortest { fail Error.unknown_format }
+  count
 }
 
 fn read_block(edit input: Cursor, header: Header, index: Size) -> Block fails Error {

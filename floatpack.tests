@@ -106,6 +106,18 @@ test "an impossible header is refused" {
   expect inspect(['F', 'P', 1, 8, 1, 9]) fails :bad_block(0)
 }
 
+test "a count in more bytes than it needs is refused" {
+  expect inspect(['F', 'P', 1, 8, 0x80, 0]) fails :unknown_format
+  expect decompress<F64>(concat([
+    ['F', 'P', 1, 8, 0x84, 0],
+    decimal_sample[5..],
+  ])) fails :unknown_format
+
+  // 128 needs both of its bytes, though the first holds only zeros.
+  expect compress(noise(128)).bytes.starts_with(['F', 'P', 1, 8, 0x80, 1])
+  _ = round_trip(noise(128))
+}
+
 test "a count that the bytes can't back up allocates nothing" {
   expect decompress<F64>(concat([['F', 'P', 1, 8], [u8(0xff); 7], [0x7f]])) fails :truncated
 }
@@ -200,6 +212,22 @@ test "a decimal block that's impossible or cut short is refused" {
   }
 
   for size in 0..decimal_sample.size { expect inspect(decimal_sample[..size]) fails :truncated }
+}
+
+test "padding that isn't zero is refused" {
+  // The codes end halfway through byte 17 of one sample, and after one bit of byte 16 of the other.
+  for (sample, at, used) in [(decimal_sample, 17, 4), (dictionary_sample, 16, 1)] {
+    for bit in 0..8 {
+      var bytes = copy sample
+      bytes[at] ^= u8(1) << bit
+      if bit < used {
+        expect inspect(bytes) succeeds
+      } else {
+        expect inspect(bytes) fails :bad_block(0)
+        expect decompress<u64>(bytes) fails :bad_block(0)
+      }
+    }
+  }
 }
 
 // A 1-bit index, a 4-bit suffix and 48 zeros, with the prefixes 0x7e0 and 0x010. The codes are

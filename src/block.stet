@@ -8,7 +8,7 @@ import ./decimal
 import ./dictionary
 import ./exception_list { Exception }
 import ./float { Precision }
-import ./layout { Count, Shape, block_length }
+import ./layout { Count, Impossible, Shape, block_length }
 import ./method as methods { Method }
 import ./packing
 
@@ -164,7 +164,11 @@ pub fn read(edit input: Cursor, count: Count, precision: Precision) -> Block {
 
   method = methods.read(edit input, precision)
   width = method.width(precision)
-  codes = packing.unpack(input.bytes(packing.size(count, width)), count, width)
+  packed = input.bytes(packing.size(count, width))
+
+  // A bit in the padding may be a code's, left there by a count or a width that was damaged.
+  if not packing.is_padded(packed, count, width) { fail Impossible {} }
+  codes = packing.unpack(packed, count, width)
   exceptions = exception_list.read(edit input, count, precision)
   Block { precision, method, codes, exceptions }
 }

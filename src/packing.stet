@@ -88,6 +88,14 @@ inline fn flush(edit out: List<u8>, word: u64, used: Int) {
   out.extend(word.le_bytes()[..(used + 7) / 8])
 }
 
+// Whether the bits after the last number are all zeros.
+pub fn is_padded(bytes: [u8], count: Size, width: Width) -> Bool {
+  require bytes.size == size(count, width)
+
+  used = count * width % 8
+  used == 0 or bytes[bytes.size - 1] >> used == 0
+}
+
 pub fn unpack(bytes: [u8], count: Size, width: Width) -> List<u64> {
   require bytes.size == size(count, width)
 

@@ -57,8 +57,12 @@ fn read_all(bytes: [u8]) -> Contents {
 fn read_count(edit input: Bits) -> Int {
   var count = 0
   for group in 0..9 {
-    count += Int(input.next(7)) << (7 * group)
-    if input.next(1) == 0 { return count }
+    bits = Int(input.next(7))
+    count += bits << (7 * group)
+    if input.next(1) == 0 {
+      insist(group == 0 or bits != 0)
+      return count
+    }
   }
 
   fail Refused {}
@@ -102,7 +106,7 @@ fn read_block(edit input: Bits, count: Size, float_width: Int) -> (List<u64>, Bl
 fn read_codes(edit input: Bits, count: Size, width: Int) -> List<u64> {
   var codes = List<u64>()
   for _ in 0..count { codes.push(input.next(width)) }
-  while input.position % 8 != 0 { _ = input.next(1) }
+  while input.position % 8 != 0 { insist(input.next(1) == 0) }
   codes
 }
 
