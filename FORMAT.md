@@ -20,6 +20,9 @@ that its code doesn't give back is an *exception*, and replaces whatever its cod
 | 2 | The number of exceptions, which is at most the count |
 | 6 or 10 for each | An exception's position in the block, in 2 bytes, and then its bit pattern |
 
+Positions count from 0, and are less than the count. They may be in any order, but no two are the
+same.
+
 ## Method 0: raw
 It has no parameters, and a code is the float's own bit pattern.
 
@@ -31,7 +34,8 @@ It has no parameters, and a code is the float's own bit pattern.
 | 8 | `base`, signed, of at most 15 digits |
 
 A code stands for the 64-bit float nearest to (base + code) / 10^places. For 32-bit floats, that's
-then rounded again. Ties go to even.
+then rounded again. Ties go to even. Every base + code has at most 15 digits, even where an exception
+replaces it.
 
 ## Method 2: dictionary
 From its highest bit down, a float is a prefix of 1 to 16 bits, a suffix, and some zeros.

@@ -214,6 +214,48 @@ test "a decimal block that's impossible or cut short is refused" {
   for size in 0..decimal_sample.size { expect inspect(decimal_sample[..size]) fails :truncated }
 }
 
+// Three raw F32s of zero, with an exception at each of these positions whose pattern counts from 1.
+fn with_exceptions_at(positions: [u8]) -> List<u8> {
+  var bytes = concat([['F', 'P', 1, 4, 3, 0], [u8(0); 12], [u8(positions.size), 0]])
+  for i, position in positions { bytes.extend([position, 0, u8(i + 1), 0, 0, 0]) }
+  bytes
+}
+
+test "exceptions may come in any order, but two at one position are refused" {
+  expect decompress<u32>(with_exceptions_at([0, 2])) == [1, 0, 2]
+  expect decompress<u32>(with_exceptions_at([2, 0, 1])) == [2, 3, 1]
+
+  expect decompress<u32>(with_exceptions_at([1, 1])) fails :bad_block(0)
+  expect inspect(with_exceptions_at([1, 1])) fails :bad_block(0)
+  expect inspect(with_exceptions_at([2, 0, 2])) fails :bad_block(0)
+}
+
+// Two F64s with no places and a 51-bit width, whose codes are 0 and this one.
+fn with_digits(base: Int, code: u64) -> List<u8> {
+  var bytes: List<u8> = ['F', 'P', 1, 8, 2, 1, 0, 51]
+  bytes.put_le64(u64.wrap(base))
+  bytes.put_le64(code <<% 51)
+  bytes.extend((code >> 13).le_bytes()[..5])
+  bytes + [0, 0]
+}
+
+test "a base plus a code may have 15 digits, but not 16" {
+  most = 999_999_999_999_999
+  expect decompress<F64>(with_digits(most - 1, 1)) == [F64(most - 1), F64(most)]
+  expect decompress<F64>(with_digits(-most, u64(2 * most))) == [F64(-most), F64(most)]
+
+  expect decompress<F64>(with_digits(most, 1)) fails :bad_block(0)
+  expect inspect(with_digits(-most, u64(2 * most + 1))) fails :bad_block(0)
+  expect inspect(with_digits(0, (1 << 51) - 1)) fails :bad_block(0)
+}
+
+test "a float of 16 digits is an exception, even where a code could reach it" {
+  // These span 5, so their 3-bit codes could go on to 10^15 + 1.
+  values = List.filled_by(60, i => F64(999_999_999_999_994 + i % 6)) + [1e15, 1e15 + 1.0]
+  [found] = round_trip(values) else panic("one block")
+  expect found.method == :decimal(0) and found.bits_per_value == 3 and found.exception_count == 2
+}
+
 test "padding that isn't zero is refused" {
   // The codes end halfway through byte 17 of one sample, and after one bit of byte 16 of the other.
   for (sample, at, used) in [(decimal_sample, 17, 4), (dictionary_sample, 16, 1)] {

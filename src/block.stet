@@ -169,6 +169,9 @@ pub fn read(edit input: Cursor, count: Count, precision: Precision) -> Block {
   // A bit in the padding may be a code's, left there by a count or a width that was damaged.
   if not packing.is_padded(packed, count, width) { fail Impossible {} }
   codes = packing.unpack(packed, count, width)
+
+  // Only damage gives a decimal a 16th digit, and its float would be one that was never stored.
+  if not method.allows(codes) { fail Impossible {} }
   exceptions = exception_list.read(edit input, count, precision)
   Block { precision, method, codes, exceptions }
 }

@@ -187,12 +187,21 @@ fn least_size(exception_count: Count, precision: Precision) -> Int {
   Shape { precision, count: 0, parameter_size, width: 0, exception_count }.size()
 }
 
+// Returns the largest code that fits the width, and doesn't give a 16th digit.
+fn Scale.largest_code(self) -> u64 { min(packing.mask(@width), u64(max_digits - @base)) }
+
+// Whether these codes, which fit the width, all give digits that are short enough.
+pub fn Scale.allows(self, codes: [u64]) -> Bool {
+  largest = @largest_code()
+  largest == packing.mask(@width) or codes.all(code => code <= largest)
+}
+
 // Proposes a code for each value. It's for the caller to check that they give the values back.
 pub simd fn Scale.codes(self, patterns: [u64], precision: Precision) -> List<u64> {
   claim result.size == patterns.size and packing.all_fit(result, @width)
 
   power = Power.new(@places)
-  (base, largest) = (@base, packing.mask(@width))
+  (base, largest) = (@base, @largest_code())
   patterns.map(pattern => {
     digits = power.nearest_digits(precision.value(pattern))
     code = u64.wrap(to_int(digits) -% base)

@@ -68,7 +68,7 @@ pub fn read(edit input: Cursor, count: Count, precision: Precision) -> List<Exce
   exception_count = input.le16()
   if exception_count > count { fail Impossible {} }
 
-  var exceptions = List<Exception>()
+  var exceptions = List<Exception>(), is_listed = [false; block_length]
   for done in 0..exception_count {
     invariant exceptions.size == done and fits(exceptions, count, precision)
     invariant size(done, precision) <= bytes.size and input.rest == bytes[size(done, precision)..]
@@ -76,6 +76,11 @@ pub fn read(edit input: Cursor, count: Count, precision: Precision) -> List<Exce
 
     position = input.le16()
     if position >= count { fail Impossible {} }
+
+    // With two at one position, one float would be lost, and the report would count both.
+    if is_listed[position] { fail Impossible {} }
+    is_listed[position] = true
+
     pattern = if precision is :single { u64(input.le32()) } else { input.le64() }
     exceptions.push(Exception { position, pattern })
   }

@@ -28,6 +28,14 @@ pub fn Method.patterns(self, codes: [u64], precision: Precision) -> List<u64> {
   }
 }
 
+// Whether each of these codes stands for a float, given that it fits the width.
+pub fn Method.allows(self, codes: [u64]) -> Bool {
+  match self {
+    :raw | :dictionary(_) => true
+    :decimal(scale) => scale.allows(codes)
+  }
+}
+
 pub fn Method.width(self, precision: Precision) -> Width {
   match self {
     :raw => precision.width()

@@ -86,9 +86,11 @@ fn read_block(edit input: Bits, count: Size, float_width: Int) -> (List<u64>, Bl
 
   exception_count = Int(input.next(16))
   insist(exception_count <= count)
+  var positions = List<Int>()
   for _ in 0..exception_count {
     position = Int(input.next(16))
-    insist(position < count)
+    insist(position < count and not positions.has(position))
+    positions.push(position)
     decoded.patterns[position] = input.next(float_width)
   }
 
@@ -121,6 +123,7 @@ fn read_decimals(edit input: Bits, count: Size, float_width: Int) -> Decoded {
   var patterns = List<u64>()
   for code in read_codes(edit input, count, width) {
     digits = base + Int(code)
+    insist(is_short(digits))
     nearest = F64.from_decimal(digits, -places)
     patterns.push(if float_width == 32 { F32(nearest).bits() } else { nearest.bits() })
   }
