@@ -1,5 +1,6 @@
 // Draws columns of floats, as bit patterns, for the other tests.
 
+import floatpack
 import random { Rng }
 
 pub type Source =
@@ -38,4 +39,12 @@ pub fn mixture(sources: [Source], count: Size, float_width: Int, edit rng: Rng) 
 
 pub fn pattern_of(value: F64, float_width: Int) -> u64 {
   if float_width == 32 { F32(value).bits() } else { value.bits() }
+}
+
+pub fn compress(patterns: [u64], float_width: Int) -> floatpack.Compressed {
+  if float_width == 32 {
+    floatpack.compress(patterns.map(pattern => u32(pattern)))
+  } else {
+    floatpack.compress(patterns)
+  }
 }

@@ -1,20 +1,15 @@
 // Holds the package to FORMAT.md, so that bytes which were stored stay readable.
 
 import floatpack
-import random
-import ./columns { Source, Sources, mixture }
+import random { Rng }
+import ./columns { Source, Sources, compress, mixture }
 import ./plain_reader { Contents }
 
 fn check_written(sources: [Source], count: Size, seed: Int) {
   var rng = random.new(seed)
   for float_width in [32, 64] {
     patterns = mixture(sources, count, float_width, edit rng)
-    floatpack.Compressed { bytes, report } = if float_width == 32 {
-      floatpack.compress(patterns.map(pattern => u32(pattern)))
-    } else {
-      floatpack.compress(patterns)
-    }
-
+    floatpack.Compressed { bytes, report } = compress(patterns, float_width)
     expect plain_reader.read(bytes) == Contents { patterns, report }
   }
 }
@@ -35,4 +30,104 @@ test "FORMAT.md is enough to read several blocks of each method" {
   check_written([:bell_curve(0)], 2100, 4)
   check_written([:binary_fractions, :binary_fractions, :binary_fractions, :noise], 2100, 5)
   check_written([:noise], 16_384, 6)
+}
+
+// Expects the package to read just what the plain reader does, and returns whether that's anything.
+fn readers_agree(bytes: [u8]) -> Bool {
+  Contents { patterns, report } = plain_reader.read(bytes) else {
+    expect floatpack.inspect(bytes) fails _
+    expect floatpack.decompress<u32>(bytes) fails _
+    expect floatpack.decompress<u64>(bytes) fails _
+    return false
+  }
+
+  expect floatpack.inspect(bytes) == report
+  expect patterns == match report.precision {
+    :single => floatpack.decompress<u32>(bytes).map(pattern => u64(pattern))
+    :double => floatpack.decompress<u64>(bytes)
+  }
+
+  true
+}
+
+test "both readers agree after any bit is flipped, and refuse bytes that are cut short" (
+  sources: Sources,
+  seed: u16,
+) {
+  set_time_limit(120s)
+  var rng = random.new(seed)
+  for float_width in [32, 64] {
+    bytes = compress(mixture(sources, rng.below(14), float_width, edit rng), float_width).bytes
+    for at in 0..bytes.size {
+      expect floatpack.inspect(bytes[..at]) fails :truncated
+      for bit in 0..8 {
+        var damaged = copy bytes
+        damaged[at] ^= u8(1) << bit
+        _ = readers_agree(damaged)
+      }
+    }
+  }
+}
+
+// Returns a number from `low` to `high`. It's often one of the ends, and sometimes just past one.
+fn draw(edit rng: Rng, low: Int, high: Int) -> Int {
+  match rng.below(32) {
+    0 => low - 1
+    1 => high + 1
+    2..=5 => low
+    6..=9 => high
+    else => low + rng.below(max(high - low + 1, 1))
+  }
+}
+
+// Appends a method's number and parameters, and returns the width of its codes.
+fn draw_method(edit rng: Rng, float_width: Int, edit out: List<u8>) -> Int {
+  method = draw(edit rng, 0, 2)
+  out.push(u8.wrap(method))
+  match method {
+    1 => {
+      (width, most) = (draw(edit rng, 0, 51), 10.pow(1 + rng.below(15)) - 1)
+      out.extend([u8.wrap(draw(edit rng, -22, 22)), u8.wrap(width)])
+      out.put_le64(u64.wrap(draw(edit rng, -most, most)))
+      width
+    }
+    2 => {
+      (index_width, prefix_width) = (draw(edit rng, 0, 4), draw(edit rng, 1, 16))
+      zeros = draw(edit rng, 0, min(float_width - prefix_width, 48))
+      suffix_width = float_width - prefix_width - zeros
+      out.extend([u8.wrap(index_width), u8.wrap(suffix_width), u8.wrap(zeros)])
+      for _ in 0..1 << max(index_width, 0) {
+        out.put_le16(u16.wrap(draw(edit rng, 0, (1 << prefix_width) - 1)))
+      }
+
+      index_width + suffix_width
+    }
+    else => float_width
+  }
+}
+
+// Returns one block of drawn fields, which mostly keeps the rules, though no search would make it.
+fn draw_stream(edit rng: Rng) -> List<u8> {
+  (float_width, count) = (32 << rng.below(2), 1 + rng.below(20))
+  var out: List<u8> = ['F', 'P', 1, u8(float_width / 8), u8(count)]
+  bit_count = count * max(draw_method(edit rng, float_width, edit out), 0)
+  for _ in 0..bit_count / 8 { out.push(u8.wrap(rng.next())) }
+  if bit_count % 8 != 0 {
+    out.push(u8.wrap(draw(edit rng, 0, (1 << (bit_count % 8)) - 1)))
+  }
+
+  exception_count = rng.below(4)
+  out.put_le16(u16(exception_count))
+  for _ in 0..exception_count {
+    out.put_le16(u16.wrap(draw(edit rng, 0, count - 1)))
+    out.extend(rng.next().le_bytes()[..float_width / 8])
+  }
+
+  out
+}
+
+test "both readers agree on blocks of drawn fields" (seed: u16) {
+  var rng = random.new(seed), read_count = 0
+  for _ in 0..200 { read_count += Int(readers_agree(draw_stream(edit rng))) }
+  expect 50 < read_count < 180  // Both verdicts are common.
 }
