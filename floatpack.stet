@@ -243,6 +243,14 @@ fn read_header(edit input: Cursor) -> Header fails Error {
 // A count that's longer than it needs to be is refused. One flipped bit can make it so, and it has
 // then swallowed the first byte of a block.
 fn read_count(edit input: Cursor) -> Size {
+  claim every count: Size {
+    every end: Size {
+      if end <= (old input.rest).size and (old input.rest)[..end] == leb128.encoding(count) {
+        succeeds and result == count and input.rest == (old input.rest)[end..]
+      }
+    }
+  }
+
   bytes = input.rest
   count = input.varint_size()
   var shortest = List<u8>()

@@ -20,8 +20,8 @@ pub type Block {
 }
   claim @codes.size <= block_length and @method.suits(@precision)
 
-  // Nothing is lost when the codes and exceptions are cut to their widths.
-  claim packing.all_fit(@codes, @method.width(@precision))
+  // Nothing is lost when the codes and exceptions are cut to their widths, and a reader takes them.
+  claim @method.can_decode(@codes, @precision)
   claim exception_list.fits(@exceptions, @codes.size, @precision)
 
 // Returns the smallest block that holds these bit patterns. The earlier method wins a tie.
@@ -128,6 +128,7 @@ pub spec fn Block.is_written_as(self, bytes: [u8]) -> Bool {
   bytes.size == @size()
     and @method.is_written_as(bytes[..start])
     and packing.holds(bytes[start..end], @codes, width)
+    and packing.has_zeros_from(bytes[start..end], @codes.size * width)
     and exception_list.is_written_as(@exceptions, @precision, bytes[end..])
 }
 
@@ -171,7 +172,7 @@ pub fn read(edit input: Cursor, count: Count, precision: Precision) -> Block {
   codes = packing.unpack(packed, count, width)
 
   // Only damage gives a decimal a 16th digit, and its float would be one that was never stored.
-  if not method.allows(codes) { fail Impossible {} }
+  if not method.allows(codes, precision) { fail Impossible {} }
   exceptions = exception_list.read(edit input, count, precision)
   Block { precision, method, codes, exceptions }
 }

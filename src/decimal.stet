@@ -190,8 +190,16 @@ fn least_size(exception_count: Count, precision: Precision) -> Int {
 // Returns the largest code that fits the width, and doesn't give a 16th digit.
 fn Scale.largest_code(self) -> u64 { min(packing.mask(@width), u64(max_digits - @base)) }
 
-// Whether these codes, which fit the width, all give digits that are short enough.
+// Whether the base plus each code has at most 15 digits.
+pub spec fn Scale.gives_short_digits(self, codes: [u64]) -> Bool {
+  every code in codes { @base + Int(code) < 1_000_000_000_000_000 }
+}
+
 pub fn Scale.allows(self, codes: [u64]) -> Bool {
+  proved require packing.all_fit(codes, @width)
+
+  claim result == @gives_short_digits(codes)
+
   largest = @largest_code()
   largest == packing.mask(@width) or codes.all(code => code <= largest)
 }
@@ -199,6 +207,7 @@ pub fn Scale.allows(self, codes: [u64]) -> Bool {
 // Proposes a code for each value. It's for the caller to check that they give the values back.
 pub simd fn Scale.codes(self, patterns: [u64], precision: Precision) -> List<u64> {
   claim result.size == patterns.size and packing.all_fit(result, @width)
+  claim @gives_short_digits(result)
 
   power = Power.new(@places)
   (base, largest) = (@base, @largest_code())

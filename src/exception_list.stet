@@ -11,8 +11,14 @@ pub data Exception { position: u16, pattern: u64 }
 
 // Whether a block of `count` floats could have these exceptions.
 pub spec fn fits(exceptions: [Exception], count: Int, precision: Precision) -> Bool {
-  exceptions.size <= count and every exception in exceptions {
+  exceptions.size <= count and are_apart(exceptions) and every exception in exceptions {
     exception.position < count and exception.pattern <= packing.mask(precision.width())
+  }
+}
+
+spec fn are_apart(exceptions: [Exception]) -> Bool {
+  every j in 0..exceptions.size {
+    every i in 0..j { exceptions[i].position != exceptions[j].position }
   }
 }
 
@@ -73,6 +79,9 @@ pub fn read(edit input: Cursor, count: Count, precision: Precision) -> List<Exce
     invariant exceptions.size == done and fits(exceptions, count, precision)
     invariant size(done, precision) <= bytes.size and input.rest == bytes[size(done, precision)..]
     invariant every i in 0..done { exceptions[i].is_at(bytes, size(i, precision), precision) }
+    invariant every at in 0..block_length {
+      is_listed[at] == any exception in exceptions { exception.position == at }
+    }
 
     position = input.le16()
     if position >= count { fail Impossible {} }

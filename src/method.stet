@@ -28,8 +28,17 @@ pub fn Method.patterns(self, codes: [u64], precision: Precision) -> List<u64> {
   }
 }
 
-// Whether each of these codes stands for a float, given that it fits the width.
-pub fn Method.allows(self, codes: [u64]) -> Bool {
+// Whether each of these codes stands for a float.
+pub spec fn Method.can_decode(self, codes: [u64], precision: Precision) -> Bool {
+  packing.all_fit(codes, @width(precision))
+    and if self is :decimal(scale) { scale.gives_short_digits(codes) } else { true }
+}
+
+pub fn Method.allows(self, codes: [u64], precision: Precision) -> Bool {
+  proved require packing.all_fit(codes, @width(precision))
+
+  claim result == @can_decode(codes, precision)
+
   match self {
     :raw | :dictionary(_) => true
     :decimal(scale) => scale.allows(codes)

@@ -29,12 +29,17 @@ pub spec fn holds(bytes: [u8], numbers: [u64], width: Width) -> Bool {
   }
 }
 
+pub spec fn has_zeros_from(bytes: [u8], position: Int) -> Bool {
+  every at in position..8 * bytes.size { not bit_at(bytes, at) }
+}
+
 // Appends the numbers.
 pub fn pack(numbers: [u64], width: Width, edit out: List<u8>) {
   proved require all_fit(numbers, width)  // A wider one would spoil its neighbor.
 
   claim out.size == old out.size + size(numbers.size, width) and out.starts_with(old out)
   claim holds(out[old out.size..], numbers, width)
+  claim has_zeros_from(out[old out.size..], numbers.size * width)
 
   var word = u64(0), used = 0
   spec start = out.size
@@ -80,19 +85,26 @@ inline fn put(number: u64, width: Width, edit out: List<u8>, edit word: u64, edi
 }
 
 inline fn flush(edit out: List<u8>, word: u64, used: Int) {
-  proved require 0 <= used < 64
+  proved require 0 <= used < 64, word <= mask(used)
 
   claim out.size == old out.size + (used + 7) / 8 and out.starts_with(old out)
   claim every at in 0..8 * old out.size + used { bit_at(out, at) == written_bit(old out, word, at) }
+  claim has_zeros_from(out, 8 * old out.size + used)
 
+  spec before = out
   out.extend(word.le_bytes()[..(used + 7) / 8])
+  proof word_is_written(before, word, (used + 7) / 8, out)
+  proof high_bits_are_clear(word, used)
 }
 
 // Whether the bits after the last number are all zeros.
 pub fn is_padded(bytes: [u8], count: Size, width: Width) -> Bool {
   require bytes.size == size(count, width)
 
+  claim result == has_zeros_from(bytes, count * width)
+
   used = count * width % 8
+  proof if used > 0 { last_byte_is_padded(bytes, used) }
   used == 0 or bytes[bytes.size - 1] >> used == 0
 }
 
