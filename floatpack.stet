@@ -7,6 +7,8 @@ pub module
 
 must not panic
 
+part src/proofs/stream
+
 import cursor { Cursor }
 import leb128
 import ./src/block { Block }
@@ -139,12 +141,24 @@ pub fn decompress<T: Value>(bytes: [u8]) -> List<T> fails Error {
     }
   }
 
+  // No other bytes are read, and no float is changed to fit a T.
+  claim if succeeds {
+    any starts: List<Int> { is_stream(bytes, patterns_of(result), T.precision, starts) }
+  }
+
   var input = cursor.new(bytes), values = List<T>()
   header = read_header(edit input)
   if header.precision != T.precision { fail :wrong_precision(header.precision) }
 
+  spec header_size = bytes.size - input.rest.size
+  spec var seen: List<Int> = [header_size]
+
   // The header's count may be a lie, so nothing is allocated for it.
   for index in 0..block_count(header.count) {
+    invariant seen.size == index + 1 and seen[0] == header_size and 0 <= seen[index] <= bytes.size
+    invariant input.rest == bytes[seen[index]..]
+    invariant values.size == floats_before(index, header.count)
+    invariant has_blocks(bytes, patterns_of(values), T.precision, seen)
     invariant every original: List<u64> {
       every starts: List<Int> {
         if is_stream(bytes, original, T.precision, starts) {
@@ -155,6 +169,7 @@ pub fn decompress<T: Value>(bytes: [u8]) -> List<T> fails Error {
       }
     }
 
+    proof next_block(bytes, T.precision, index, input.rest)
     stored = read_block(edit input, header, index)
     patterns = stored.patterns()
     prove every original: List<u64> {
@@ -166,6 +181,7 @@ pub fn decompress<T: Value>(bytes: [u8]) -> List<T> fails Error {
     }
 
     append(edit values, patterns)
+    spec seen = seen + [bytes.size - input.rest.size]
   }
 
   if not input.is_at_end() { fail :trailing_bytes }
@@ -218,6 +234,11 @@ data Header { precision: Precision, count: Size }
 
 fn read_header(edit input: Cursor) -> Header fails Error {
   spec bytes = old input.rest
+  claim if succeeds {
+    end = bytes.size - input.rest.size
+    has_header(bytes, result.precision, result.count, end) and input.rest == bytes[end..]
+  }
+
   claim every header: Header {
     every end: Size {
       if has_header(bytes, header.precision, header.count, end) {
@@ -243,6 +264,7 @@ fn read_header(edit input: Cursor) -> Header fails Error {
 // A count that's longer than it needs to be is refused. One flipped bit can make it so, and it has
 // then swallowed the first byte of a block.
 fn read_count(edit input: Cursor) -> Size {
+  claim if succeeds { old input.rest == leb128.encoding(result) + input.rest }
   claim every count: Size {
     every end: Size {
       if end <= (old input.rest).size and (old input.rest)[..end] == leb128.encoding(count) {
@@ -263,6 +285,14 @@ fn read_block(edit input: Cursor, header: Header, index: Size) -> Block fails Er
   proved require index < block_count(header.count)
 
   spec bytes = old input.rest
+  claim if succeeds {
+    result.shape().count == min(header.count - index * block_length, block_length)
+      and result.shape().precision == header.precision
+      and result.size() <= bytes.size
+      and result.is_written_as(bytes[..result.size()])
+      and input.rest == bytes[result.size()..]
+  }
+
   claim every end: Size {
     every patterns: List<u64> {
       if patterns.size == min(header.count - index * block_length, block_length)

@@ -77,6 +77,8 @@ fn encode(patterns: [u64], precision: Precision, take method: Method) -> Block {
 
 // Whether each float is either listed as an exception, or is what its code decodes to.
 pub spec fn Block.holds(self, patterns: [u64]) -> Bool {
+  opaque
+
   decoded = @method.patterns(@codes, @precision)
   decoded.size == patterns.size
     and (every exception in @exceptions { patterns.get(exception.position) == exception.pattern })
@@ -87,6 +89,7 @@ pub spec fn Block.holds(self, patterns: [u64]) -> Bool {
 
 // Returns the bit patterns that the block holds.
 pub fn Block.patterns(self) -> List<u64> {
+  claim @holds(result) and result.size == @codes.size
   claim every original: List<u64> {
     if @holds(original) { result == original }
   }
@@ -122,6 +125,8 @@ pub fn Block.shape(self) -> Shape {
 pub fn Block.size(self) -> Int { @shape().size() }
 
 pub spec fn Block.is_written_as(self, bytes: [u8]) -> Bool {
+  opaque
+
   width = @method.width(@precision)
   start = 1 + @method.parameter_size()
   end = start + packing.size(@codes.size, width)
@@ -134,6 +139,8 @@ pub spec fn Block.is_written_as(self, bytes: [u8]) -> Bool {
 
 // Whether these are the bytes of a block that holds these bit patterns.
 pub spec fn stores(bytes: [u8], patterns: [u64], precision: Precision) -> Bool {
+  opaque
+
   any block: Block {
     block.precision == precision
       and block.codes.size == patterns.size
@@ -153,6 +160,14 @@ pub fn Block.write(self, edit out: List<u8>) {
 
 pub fn read(edit input: Cursor, count: Count, precision: Precision) -> Block {
   spec bytes = old input.rest
+  claim if succeeds {
+    result.codes.size == count
+      and result.precision == precision
+      and result.size() <= bytes.size
+      and result.is_written_as(bytes[..result.size()])
+      and input.rest == bytes[result.size()..]
+  }
+
   claim every written: Block {
     end = written.size()
     if written.codes.size == count

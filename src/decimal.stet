@@ -240,7 +240,9 @@ pub fn Scale.write(self, edit out: List<u8>) {
 pub fn read(edit input: Cursor) -> Scale {
   spec bytes = old input.rest
   claim if succeeds {
-    bytes.size >= parameter_size and input.rest == bytes[parameter_size..]
+    bytes.size >= parameter_size
+      and result.is_written_as(bytes[..parameter_size])
+      and input.rest == bytes[parameter_size..]
   }
 
   claim every written: Scale {

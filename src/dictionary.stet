@@ -235,6 +235,7 @@ pub fn read(edit input: Cursor, precision: Precision) -> Dictionary {
   claim if succeeds {
     result.suits(precision)
       and bytes.size >= result.parameter_size()
+      and result.is_written_as(bytes[..result.parameter_size()])
       and input.rest == bytes[result.parameter_size()..]
   }
 

@@ -59,9 +59,15 @@ pub fn write(exceptions: [Exception], precision: Precision, edit out: List<u8>) 
 }
 
 pub fn read(edit input: Cursor, count: Count, precision: Precision) -> List<Exception> {
-  claim if succeeds { fits(result, count, precision) }
-
   spec bytes = old input.rest
+  claim if succeeds {
+    end = size(result.size, precision)
+    fits(result, count, precision)
+      and end <= bytes.size
+      and is_written_as(result, precision, bytes[..end])
+      and input.rest == bytes[end..]
+  }
+
   claim every written: List<Exception> {
     end = size(written.size, precision)
     if fits(written, count, precision)

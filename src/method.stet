@@ -91,9 +91,15 @@ pub fn Method.write(self, edit out: List<u8>) {
 }
 
 pub fn read(edit input: Cursor, precision: Precision) -> Method {
-  claim if succeeds { result.suits(precision) }
-
   spec bytes = old input.rest
+  claim if succeeds {
+    end = 1 + result.parameter_size()
+    result.suits(precision)
+      and end <= bytes.size
+      and result.is_written_as(bytes[..end])
+      and input.rest == bytes[end..]
+  }
+
   claim every written: Method {
     end = 1 + written.parameter_size()
     if written.suits(precision) and end <= bytes.size and written.is_written_as(bytes[..end]) {
