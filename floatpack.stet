@@ -94,6 +94,9 @@ pub fn compress<T: Value>(values: [T]) -> Compressed {
     is_stream(result.bytes, patterns_of(values), T.precision, starts)
   }
 
+  // Each block's report says what's in that block's bytes.
+  claim any starts: List<Int> { result.report.describes(result.bytes, values.size, starts) }
+
   // The floats grow by at most a header, and three bytes a block.
   claim result.bytes.size
     <= max_header_size + values.size * T.precision.size() + 3 * values.size.ceil_div(block_length)
@@ -111,6 +114,12 @@ pub fn compress<T: Value>(values: [T]) -> Compressed {
   for index in 0..block_count(values.size) {
     invariant starts.size == index + 1 and starts[0] == header_size and starts[index] == bytes.size
     invariant has_blocks(bytes, patterns_of(values), T.precision, starts)
+    invariant has_reports(
+      bytes,
+      blocks,
+      Header { precision: T.precision, count: values.size },
+      starts,
+    )
     invariant blocks.sum(each => each.count) == min(index * block_length, values.size)
     invariant bytes.size == header_size + blocks.sum(each => each.size)
     invariant bytes.size
@@ -192,10 +201,46 @@ pub fn decompress<T: Value>(bytes: [u8]) -> List<T> fails Error {
 pub fn inspect(bytes: [u8]) -> Report fails Error {
   claim terminates
 
+  // It only reads bytes that keep the format's rules, and then says what's in them.
+  claim if succeeds {
+    any count: Size {
+      any starts: List<Int> { result.describes(bytes, count, starts) }
+    }
+  }
+
+  // It reads all such bytes, and they have only one report.
+  claim every report: Report {
+    every count: Size {
+      every starts: List<Int> {
+        if report.describes(bytes, count, starts) { succeeds and result == report }
+      }
+    }
+  }
+
   var input = cursor.new(bytes), blocks = List<BlockReport>()
   header = read_header(edit input)
+
+  spec header_size = bytes.size - input.rest.size
+  spec var seen: List<Int> = [header_size]
   for index in 0..block_count(header.count) {
-    blocks.push(describe(read_block(edit input, header, index)))
+    invariant seen.size == index + 1 and seen[0] == header_size and 0 <= seen[index] <= bytes.size
+    invariant input.rest == bytes[seen[index]..]
+    invariant has_reports(bytes, blocks, header, seen)
+    invariant every report: Report {
+      every count: Size {
+        every starts: List<Int> {
+          if report.describes(bytes, count, starts) {
+            header == Header { precision: report.precision, count }
+              and input.rest == bytes[starts[index]..]
+              and blocks == report.blocks[..index]
+          }
+        }
+      }
+    }
+
+    proof next_report(bytes, header, index, input.rest)
+    blocks.push(read_report(edit input, header, index))
+    spec seen = seen + [bytes.size - input.rest.size]
   }
 
   if not input.is_at_end() { fail :trailing_bytes }
@@ -214,6 +259,13 @@ fn append<T: Value>(edit values: List<T>, patterns: [u64]) fails Error {
 }
 
 fn describe(stored: Block) -> BlockReport {
+  proved require stored.shape().count > 0
+
+  claim result.count == stored.shape().count and result.size == stored.size()
+  claim every bytes: List<u8> {
+    if stored.is_written_as(bytes) { result.describes(bytes, stored.shape().precision) }
+  }
+
   shape = stored.shape()
   method: Method = match stored.method {
     :raw => :raw
@@ -294,6 +346,17 @@ fn read_block(edit input: Cursor, header: Header, index: Size) -> Block fails Er
   }
 
   claim every end: Size {
+    if end <= bytes.size
+        and block.is_valid(
+          bytes[..end],
+          min(header.count - index * block_length, block_length),
+          header.precision,
+        ) {
+      succeeds and result.size() == end
+    }
+  }
+
+  claim every end: Size {
     every patterns: List<u64> {
       if patterns.size == min(header.count - index * block_length, block_length)
           and end <= bytes.size
@@ -310,6 +373,31 @@ fn read_block(edit input: Cursor, header: Header, index: Size) -> Block fails Er
       Impossible(_) => fail Error.bad_block(index)
     }
   }
+}
+
+fn read_report(edit input: Cursor, header: Header, index: Size) -> BlockReport fails Error {
+  proved require index < block_count(header.count)
+
+  spec bytes = old input.rest
+  spec count = min(header.count - index * block_length, block_length)
+  claim if succeeds {
+    result.count == count
+      and 0 <= result.size <= bytes.size
+      and result.describes(bytes[..result.size], header.precision)
+      and input.rest == bytes[result.size..]
+  }
+
+  claim every end: Size {
+    every report: BlockReport {
+      if report.count == count
+          and end <= bytes.size
+          and report.describes(bytes[..end], header.precision) {
+        succeeds and result == report and input.rest == bytes[end..]
+      }
+    }
+  }
+
+  describe(read_block(edit input, header, index))
 }
 
 fn block_count(float_count: Size) -> Size { float_count.ceil_div(block_length) }
@@ -334,6 +422,49 @@ spec fn has_blocks(bytes: [u8], patterns: [u64], precision: Precision, starts: [
     0 <= starts[i] <= starts[i + 1] <= bytes.size
       and block.stores(bytes[starts[i]..starts[i + 1]], block_of(patterns, i), precision)
   }
+}
+
+// Whether the bytes keep the format's rules for `count` floats, and this is their report.
+pub spec fn Report.describes(self, bytes: [u8], count: Size, starts: [Int]) -> Bool {
+  starts.size == count.ceil_div(block_length) + 1
+    and starts[starts.size - 1] == bytes.size
+    and has_header(bytes, @precision, count, starts[0])
+    and has_reports(bytes, @blocks, Header { precision: @precision, count }, starts)
+}
+
+spec fn has_reports(bytes: [u8], blocks: [BlockReport], header: Header, starts: [Int]) -> Bool {
+  starts.size == blocks.size + 1 and every i in 0..blocks.size {
+    0 <= starts[i] <= starts[i + 1] <= bytes.size
+      and blocks[i].count == min(header.count - i * block_length, block_length)
+      and blocks[i].describes(bytes[starts[i]..starts[i + 1]], header.precision)
+  }
+}
+
+// Whether these are the bytes of one block, and each of this report's fields is what they say. The
+// fields are read as FORMAT.md lays them out. Keep the code's own helpers and constants out of
+// that, or one slip would change both.
+spec fn BlockReport.describes(self, bytes: [u8], precision: Precision) -> Bool {
+  opaque
+
+  if not block.is_valid(bytes, @count, precision) or bytes.size < 4 { return false }
+
+  float_width = if precision is :single { 32 } else { 64 }
+  (has_method, width, codes_start) = match @method {
+    :raw => (bytes[0] == 0, float_width, 1)
+    :decimal(places) => (bytes[0] == 1 and places == i8.wrap(bytes[1]), Int(bytes[2]), 11)
+    :dictionary(prefix_width) => (
+      bytes[0] == 2 and prefix_width == float_width - bytes[2] - bytes[3],
+      Int(bytes[1]) + bytes[2],
+      4 + 2 * (1 << bytes[1]),
+    )
+  }
+
+  codes_end = codes_start + (@count * width + 7) / 8
+  has_method
+    and @bits_per_value == width
+    and @size == bytes.size
+    and codes_end + 2 <= bytes.size
+    and @exception_count == bytes.load_le16(codes_end)
 }
 
 spec fn block_of(patterns: [u64], index: Int) -> [u64] {

@@ -39,3 +39,36 @@ pub fn f32s_come_back(values: [F32]) -> Bool {
   prove floatpack.patterns_of(restored) == floatpack.patterns_of(values)
   restored.map(value => value.bits()) == values.map(value => value.bits())
 }
+
+// `inspect` never fails on what was compressed, and gives the report that `compress` did.
+
+pub fn f64s_keep_their_report(values: [F64]) -> Bool {
+  claim succeeds and result
+
+  keeps_report(values)
+}
+
+pub fn f32s_keep_their_report(values: [F32]) -> Bool {
+  claim succeeds and result
+
+  keeps_report(values)
+}
+
+pub fn u64s_keep_their_report(patterns: [u64]) -> Bool {
+  claim succeeds and result
+
+  keeps_report(patterns)
+}
+
+pub fn u32s_keep_their_report(patterns: [u32]) -> Bool {
+  claim succeeds and result
+
+  keeps_report(patterns)
+}
+
+fn keeps_report<T: floatpack.Value>(values: [T]) -> Bool {
+  claim succeeds and result
+
+  compressed = floatpack.compress(values)
+  floatpack.inspect(compressed.bytes) == compressed.report
+}

@@ -137,6 +137,15 @@ pub spec fn Block.is_written_as(self, bytes: [u8]) -> Bool {
     and exception_list.is_written_as(@exceptions, @precision, bytes[end..])
 }
 
+// Whether these are the bytes of some block of this many floats.
+pub spec fn is_valid(bytes: [u8], count: Int, precision: Precision) -> Bool {
+  opaque
+
+  any block: Block {
+    block.precision == precision and block.codes.size == count and block.is_written_as(bytes)
+  }
+}
+
 // Whether these are the bytes of a block that holds these bit patterns.
 pub spec fn stores(bytes: [u8], patterns: [u64], precision: Precision) -> Bool {
   opaque

@@ -17,3 +17,22 @@ proof fn next_block(bytes: [u8], precision: Precision, index: Size, rest: [u8]) 
     }
   }
 }
+
+proof fn next_report(bytes: [u8], header: Header, index: Size, rest: [u8]) {
+  claim every report: Report {
+    every count: Size {
+      every starts: List<Int> {
+        if report.describes(bytes, count, starts)
+            and header == Header { precision: report.precision, count }
+            and index + 1 < starts.size
+            and rest == bytes[starts[index]..] {
+          end = starts[index + 1] - starts[index]
+          0 <= end <= rest.size
+            and report.blocks[index].count == min(count - index * block_length, block_length)
+            and report.blocks[index].describes(rest[..end], header.precision)
+            and rest[end..] == bytes[starts[index + 1]..]
+        }
+      }
+    }
+  }
+}
