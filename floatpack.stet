@@ -89,9 +89,11 @@ Error is Shown {
 pub fn compress<T: Value>(values: [T]) -> Compressed {
   claim terminates
 
-  // The bytes hold the floats. proved.stet joins this to what `decompress` claims.
+  // The bytes hold the floats, which proved.stet joins to what `decompress` claims. And each of
+  // their blocks is the smallest that was tried for its floats.
   claim any starts: List<Int> {
     is_stream(result.bytes, patterns_of(values), T.precision, starts)
+      and has_best_blocks(result.bytes, patterns_of(values), T.precision, starts)
   }
 
   // Each block's report says what's in that block's bytes.
@@ -114,6 +116,7 @@ pub fn compress<T: Value>(values: [T]) -> Compressed {
   for index in 0..block_count(values.size) {
     invariant starts.size == index + 1 and starts[0] == header_size and starts[index] == bytes.size
     invariant has_blocks(bytes, patterns_of(values), T.precision, starts)
+    invariant has_best_blocks(bytes, patterns_of(values), T.precision, starts)
     invariant has_reports(
       bytes,
       blocks,
@@ -421,6 +424,18 @@ spec fn has_blocks(bytes: [u8], patterns: [u64], precision: Precision, starts: [
   every i in 0..starts.size - 1 {
     0 <= starts[i] <= starts[i + 1] <= bytes.size
       and block.stores(bytes[starts[i]..starts[i + 1]], block_of(patterns, i), precision)
+  }
+}
+
+spec fn has_best_blocks(bytes: [u8], patterns: [u64], precision: Precision, starts: [Int]) -> Bool {
+  every i in 0..starts.size - 1 {
+    0 <= starts[i] < bytes.size
+      and block.is_best(
+        bytes[starts[i]],
+        starts[i + 1] - starts[i],
+        block_of(patterns, i),
+        precision,
+      )
   }
 }
 

@@ -35,6 +35,7 @@ pub fn smallest(patterns: [u64], precision: Precision) -> Block {
 
   // It's no larger than any block that was made on the way.
   claim every call in encode.calls { call.result is some(tried) and result.size() <= tried.size() }
+  claim is_best(result.method.number(), result.size(), patterns, precision)
 
   var best = encode(patterns, precision, :raw)
   if decimal.search(patterns, precision, best.size()) is some(scale) {
@@ -46,6 +47,30 @@ pub fn smallest(patterns: [u64], precision: Precision) -> Block {
   }
 
   best
+}
+
+// Whether a block with this method number and size wins among those tried for these floats: raw,
+// and what each search finds when it's asked to beat the ones before it. The first wins a tie.
+pub spec fn is_best(method_number: Int, size: Int, patterns: [u64], precision: Precision) -> Bool {
+  opaque
+
+  if patterns.size > block_length or not packing.all_fit(patterns, precision.width()) {
+    return false
+  }
+
+  by_raw = 3 + patterns.size * precision.size()
+  by_decimal = match decimal.search(patterns, precision, by_raw) {
+    some(scale) => encode(patterns, precision, :decimal(scale)).size()
+    none => by_raw
+  }
+
+  by_dictionary = match dictionary.search(patterns, precision, min(by_raw, by_decimal)) {
+    some(found) => encode(patterns, precision, :dictionary(found)).size()
+    none => by_raw
+  }
+
+  size == min(by_raw, min(by_decimal, by_dictionary))
+    and method_number == if size == by_raw { 0 } else if size == by_decimal { 1 } else { 2 }
 }
 
 fn smaller(take first: Block, take second: Block) -> Block {

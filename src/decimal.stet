@@ -37,6 +37,9 @@ pub data Scale { places: Places, base: Digits, width: Width }
 pub fn search(patterns: [u64], precision: Precision, limit: Int) -> Scale? {
   require patterns.size <= block_length
 
+  claim never panics
+  claim terminates
+
   values = search_values(patterns, precision)
   start = guess_places(values, precision)
   var best = Best { scale: none, size: limit }

@@ -48,6 +48,8 @@ inline fn Group.from_key(key: u32) -> Group {
 pub fn search(patterns: [u64], precision: Precision, limit: Int) -> Dictionary? {
   require patterns.size <= block_length
 
+  claim never panics
+  claim terminates
   claim if result is some(found) { found.suits(precision) }
 
   below_prefix = precision.width() - max_prefix_width

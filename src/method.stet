@@ -66,11 +66,19 @@ pub spec fn Method.suits(self, precision: Precision) -> Bool {
   if self is :dictionary(entries) { entries.suits(precision) } else { true }
 }
 
+pub spec fn Method.number(self) -> Int {
+  match self {
+    :raw => 0
+    :decimal(_) => 1
+    :dictionary(_) => 2
+  }
+}
+
 pub spec fn Method.is_written_as(self, bytes: [u8]) -> Bool {
-  bytes.size == 1 + @parameter_size() and match self {
-    :raw => bytes[0] == 0
-    :decimal(scale) => bytes[0] == 1 and scale.is_written_as(bytes[1..])
-    :dictionary(entries) => bytes[0] == 2 and entries.is_written_as(bytes[1..])
+  bytes.size == 1 + @parameter_size() and bytes[0] == @number() and match self {
+    :raw => true
+    :decimal(scale) => scale.is_written_as(bytes[1..])
+    :dictionary(entries) => entries.is_written_as(bytes[1..])
   }
 }
 
