@@ -153,6 +153,17 @@ pub fn decompress<T: Value>(bytes: [u8]) -> List<T> fails Error {
     }
   }
 
+  // Floats of the other precision are refused, even where they could be converted exactly.
+  claim every original: List<u64> {
+    every starts: List<Int> {
+      every stored: Precision {
+        if stored != T.precision and is_stream(bytes, original, stored, starts) {
+          fails :wrong_precision(said) and said == stored
+        }
+      }
+    }
+  }
+
   // No other bytes are read, and no float is changed to fit a T.
   claim if succeeds {
     any starts: List<Int> { is_stream(bytes, patterns_of(result), T.precision, starts) }

@@ -193,6 +193,11 @@ test "odd values among prices become exceptions, and cost the prices nothing" {
   }
 }
 
+test "a decimal that's far from the rest is kept, and widens every code" {
+  [found] = round_trip(doubles(typed(100, 100, 355, 2) + ["50.0"])) else panic("one block")
+  expect found.method == :decimal(2) and found.bits_per_value == 13 and found.exception_count == 0
+}
+
 test "a float that's one step from a decimal isn't taken for it" {
   values = doubles(typed(100, 1, 9, 1)) + [0.1 + 0.2, 0.3.nextafter(0.0)]
   expect round_trip(values).map(each => (each.method, each.exception_count)) == [(:decimal(1), 2)]

@@ -32,6 +32,38 @@ test "FORMAT.md is enough to read several blocks of each method" {
   check_written([:noise], 16_384, 6)
 }
 
+// Returns the bytes after a header whose count takes one byte or two.
+fn blocks_of(patterns: [u64], float_width: Int) -> List<u8> {
+  compress(patterns, float_width).bytes[if patterns.size < 128 { 5 } else { 6 }..]
+}
+
+test "a block's bytes don't depend on the blocks around it" (
+  first: Sources,
+  second: Sources,
+  count: u8,
+  seed: u16,
+) {
+  var rng = random.new(seed)
+  for float_width in [32, 64] {
+    full = mixture(first, 1024, float_width, edit rng)
+    rest = mixture(second, count, float_width, edit rng)
+    expect blocks_of(full + rest, float_width)
+      == blocks_of(full, float_width) + blocks_of(rest, float_width)
+  }
+}
+
+test "drawn floats and their bit patterns give the same bytes" (
+  sources: Sources,
+  count: u8,
+  seed: u16,
+) {
+  var rng = random.new(seed)
+  wide = mixture(sources, count, 64, edit rng).map(bits => F64.from_bits(bits))
+  narrow = mixture(sources, count, 32, edit rng).map(bits => F32.from_bits(u32(bits)))
+  expect floatpack.compress(wide) == floatpack.compress(wide.map(value => value.bits()))
+  expect floatpack.compress(narrow) == floatpack.compress(narrow.map(value => value.bits()))
+}
+
 // Expects the package to read just what the plain reader does, and returns whether that's anything.
 fn readers_agree(bytes: [u8]) -> Bool {
   Contents { patterns, report } = plain_reader.read(bytes) else {
