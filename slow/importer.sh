@@ -1,0 +1,37 @@
+#!/bin/sh
+# Adds the package to a new project, and proves and runs a program there. An importer proves the
+# generic calls for any type, and without proofs/found, so this can fail while `stet prove` passes.
+# Run it from the package's top after changing a claim.
+set -e
+package=$(pwd)
+project=$(mktemp -d)
+trap 'rm -rf "$project"' EXIT
+cd "$project"
+
+stet new . tool empty >/dev/null
+stet add "$package" local/floatpack
+cat >src/main.stet <<'END'
+import local/floatpack
+
+fn comes_back(patterns: [u64]) -> Bool {
+  claim never panics
+  claim succeeds and result
+
+  floatpack.decompress<u64>(floatpack.compress(patterns).bytes) == patterns
+}
+
+fn main() -> u8 {
+  prices = [19.99, 5.25, 120.0, -0.0, 74.5, 3.1, 42.42, 8.0]
+  compressed = floatpack.compress(prices)
+  is_right = compressed.bytes.size == 42
+    and floatpack.inspect(compressed.bytes) == compressed.report
+    and floatpack.decompress<F64>(compressed.bytes) == prices
+    and comes_back(prices.map(price => price.bits()))
+
+  if is_right { 0 } else { 1 }
+}
+END
+
+stet prove --thorough
+stet prove --fresh deps
+stet run
