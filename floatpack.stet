@@ -164,7 +164,7 @@ pub fn decompress<T: Value>(bytes: [u8]) -> List<T> fails Error {
     }
   }
 
-  // No other bytes are read, and no float is changed to fit a T.
+  // It only reads bytes that keep the format's rules, and changes no float to fit a T.
   claim if succeeds {
     any starts: List<Int> { is_stream(bytes, patterns_of(result), T.precision, starts) }
   }
@@ -174,7 +174,7 @@ pub fn decompress<T: Value>(bytes: [u8]) -> List<T> fails Error {
   if header.precision != T.precision { fail :wrong_precision(header.precision) }
 
   spec header_size = bytes.size - input.rest.size
-  spec var seen: List<Int> = [header_size]
+  spec var seen: List<Int> = [header_size]  // Where each block so far starts, and then the next.
 
   // The header's count may be a lie, so nothing is allocated for it.
   for index in 0..block_count(header.count) {
@@ -195,6 +195,8 @@ pub fn decompress<T: Value>(bytes: [u8]) -> List<T> fails Error {
     proof next_block(bytes, T.precision, index, input.rest)
     stored = read_block(edit input, header, index)
     patterns = stored.patterns()
+
+    // This block gave its own floats, and left the input at the next one.
     prove every original: List<u64> {
       every starts: List<Int> {
         if is_stream(bytes, original, T.precision, starts) {
@@ -235,7 +237,7 @@ pub fn inspect(bytes: [u8]) -> Report fails Error {
   header = read_header(edit input)
 
   spec header_size = bytes.size - input.rest.size
-  spec var seen: List<Int> = [header_size]
+  spec var seen: List<Int> = [header_size]  // Where each block so far starts, and then the next.
   for index in 0..block_count(header.count) {
     invariant seen.size == index + 1 and seen[0] == header_size and 0 <= seen[index] <= bytes.size
     invariant input.rest == bytes[seen[index]..]
@@ -351,8 +353,9 @@ fn read_block(edit input: Cursor, header: Header, index: Size) -> Block fails Er
   proved require index < block_count(header.count)
 
   spec bytes = old input.rest
+  spec length = min(header.count - index * block_length, block_length)
   claim if succeeds {
-    result.shape().count == min(header.count - index * block_length, block_length)
+    result.shape().count == length
       and result.shape().precision == header.precision
       and result.size() <= bytes.size
       and result.is_written_as(bytes[..result.size()])
@@ -360,19 +363,14 @@ fn read_block(edit input: Cursor, header: Header, index: Size) -> Block fails Er
   }
 
   claim every end: Size {
-    if end <= bytes.size
-        and block.is_valid(
-          bytes[..end],
-          min(header.count - index * block_length, block_length),
-          header.precision,
-        ) {
+    if end <= bytes.size and block.is_valid(bytes[..end], length, header.precision) {
       succeeds and result.size() == end
     }
   }
 
   claim every end: Size {
     every patterns: List<u64> {
-      if patterns.size == min(header.count - index * block_length, block_length)
+      if patterns.size == length
           and end <= bytes.size
           and block.stores(bytes[..end], patterns, header.precision) {
         succeeds and result.holds(patterns) and input.rest == bytes[end..]

@@ -120,18 +120,7 @@ pub fn Block.patterns(self) -> List<u64> {
   }
 
   var patterns = @method.patterns(@codes, @precision)
-  spec decoded = patterns
-  for done, exception in @exceptions {
-    invariant patterns.size == decoded.size
-    invariant every at in 0..patterns.size {
-      (patterns[at] == decoded[at] and every k in 0..done { @exceptions[k].position != at })
-        or any k in 0..done {
-          @exceptions[k].position == at and @exceptions[k].pattern == patterns[at]
-        }
-    }
-
-    patterns[exception.position] = exception.pattern
-  }
+  for exception in @exceptions { patterns[exception.position] = exception.pattern }
 
   patterns
 }

@@ -91,9 +91,7 @@ inline fn flush(edit out: List<u8>, word: u64, used: Int) {
   claim every at in 0..8 * old out.size + used { bit_at(out, at) == written_bit(old out, word, at) }
   claim has_zeros_from(out, 8 * old out.size + used)
 
-  spec before = out
   out.extend(word.le_bytes()[..(used + 7) / 8])
-  proof word_is_written(before, word, (used + 7) / 8, out)
   proof high_bits_are_clear(word, used)
 }
 
@@ -104,7 +102,6 @@ pub fn is_padded(bytes: [u8], count: Size, width: Width) -> Bool {
   claim result == has_zeros_from(bytes, count * width)
 
   used = count * width % 8
-  proof if used > 0 { last_byte_is_padded(bytes, used) }
   used == 0 or bytes[bytes.size - 1] >> used == 0
 }
 

@@ -46,17 +46,6 @@ proof fn high_bits_are_clear(word: u64, used: Int) {
   claim every k in 0..64 { k < used or not has_bit(word, k) } by bits
 }
 
-proof fn last_byte_is_padded(bytes: [u8], used: Int) {
-  require bytes.size > 0, 0 < used < 8
-
-  spec last = bytes.size - 1
-  claim (bytes[last] >> used == 0) == has_zeros_from(bytes, 8 * last + used)
-
-  prove (bytes[last] >> used == 0)
-    == every k in 0..8 { k < used or not has_bit(bytes[last], k) } by bits
-  prove every k in 0..8 { bit_at(bytes, 8 * last + k) == has_bit(bytes[last], k) }
-}
-
 proof fn same_bits(a: u64, b: u64, width: Width) {
   require a <= mask(width), b <= mask(width)
   require every k in 0..64 {
