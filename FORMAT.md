@@ -1,12 +1,16 @@
 # The format
-Numbers of several bytes are little-endian. A reader refuses bytes that break any rule on this page.
+Numbers of several bytes are little-endian.
+
+Bytes that break any rule on this page are *impossible*, and a reader refuses them. It doesn't check
+a writer's choices, so a block that's larger than it needs to be, or that lists a float as an
+exception when its code would have done, is still read.
 
 | Bytes | Field |
 |-|-|
 | 3 | `F`, `P` and the version, which is 1 |
 | 1 | The size of a float: 4 or 8 |
 | 1 to 9 | The number of floats, up to 2^56, in as few LEB128 bytes as it takes |
-| The rest | A block for each 1,024 floats, and one for any that are left over |
+| The rest | A block for each 1,024 floats, and one for any that are left over. Nothing follows them |
 
 ## A block
 A block's method turns each float into a *code*, and all of its codes have the same width. A float
@@ -45,6 +49,6 @@ From its highest bit down, a float is a prefix of 1 to 16 bits, a suffix, and so
 | 1 | The width of an index, up to 4, and no more than a prefix's |
 | 1 | The width of a suffix |
 | 1 | The number of zeros, up to 48 |
-| 2 for each possible index | The prefixes |
+| 2 for each possible index | The prefixes, each of which fits in a prefix's width |
 
 A code's high bits are the index of its prefix, and its low bits are the suffix.

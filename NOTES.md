@@ -7,7 +7,9 @@
   those keep every NaN. If stored bytes hold a NaN that an F64 or an F32 would change, asking for
   that type fails.
 - **Should damage be detected?** The spec doesn't ask for a checksum, so there's none. Bytes that
-  are cut short or impossible are refused, but a flipped bit can give wrong floats.
+  are cut short or impossible are refused, but a flipped bit can give wrong floats. "Impossible"
+  means that they break a rule in FORMAT.md, even one that leaves the floats clear, such as padding
+  that isn't zero, since that's the only sign of damage there is.
 
 ## Rules that always hold
 1. Every float comes back with the bits that it went in with, including negative zero, the
@@ -17,6 +19,7 @@
    headers.
 4. The report says what's really in the bytes.
 5. No input crashes or hangs my program, whether it's odd floats or damaged bytes.
+6. Bytes that I stored stay readable. Any that keep FORMAT.md's rules are read, and no others.
 
 ## Other rules
 - If two methods give the same size, raw wins over decimal, and decimal over dictionary.

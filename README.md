@@ -21,7 +21,7 @@ fn main() {
 | Call | What it does |
 |-|-|
 | `compress(values)` | Returns the `bytes`, and a `report` of each block's method, size and exceptions. It can't fail. |
-| `decompress<T>(bytes)` | Returns the floats. It fails if the bytes are cut short or impossible, or if a T would change them. |
+| `decompress<T>(bytes)` | Returns the floats. It fails if the bytes are cut short or break a rule in FORMAT.md, or if a T would change them. |
 | `inspect(bytes)` | Returns the report for bytes that were stored earlier. |
 
 The values can be F64s or F32s, or their bit patterns as u64s or u32s. **If your floats come from a
@@ -53,18 +53,40 @@ bench/main.stet measured these, for ten million floats on one core of a Xeon:
 | Random bits | 64.0 | 100 ns | 5 ns |
 
 ## What's proved
-- Decompressing what was compressed, as the same type, always succeeds and gives the same bits in
-  the same order. That holds for any array of any of the four types (proved.stet).
-- A float is stored as an integer only if that integer decodes to its bits. Any other is an
-  exception. The code checks that for each float as it compresses.
-- Each block is the smallest of those that were built for it, and raw is always among them. So data
-  grows by at most 14 bytes, plus 3 for each block.
-- The report's counts add up to the number of floats, and its sizes to the number of bytes, apart
-  from a header of at most 14.
-- No floats and no bytes can make a call panic or loop forever, short of running out of memory.
+- **The round trip.** Decompressing what was compressed, as the same type, always succeeds and gives
+  the same bits in the same order. That holds for any array of any of the four types (proved.stet).
+  Asking for the other precision always fails.
+- **Integers.** A float is stored as an integer only if that integer decodes to its bits. Any other
+  is an exception. The code checks that for each float as it compresses.
+- **The smallest block.** In the bytes that `compress` returns, each block is the smallest of three:
+  raw, and whatever the decimal and dictionary searches find for its floats. Raw wins a tie, and
+  then decimal. So data grows by at most 14 bytes, plus 3 for each block.
+- **The report.** Each block's method, places or prefix width, bits, exception count and size are
+  those in its bytes, and the counts add up to the number of floats. That holds for `compress`, and
+  for any bytes that `inspect` reads. `inspect` always gives the report that `compress` did.
+- **What's refused.** `compress` only writes bytes that keep the format's rules, and `decompress`
+  and `inspect` read no others. So they refuse padding that isn't zero, two exceptions at one
+  position, a count in more bytes than it needs, and a decimal of 16 digits. They read all bytes
+  that do keep the rules, unless the type that's asked for would change a float.
+- **No crashes.** No floats and no bytes can make a call panic or loop forever, short of running out
+  of memory.
+
+The proofs take the claims of Stet's own libraries as given. Their "format's rules" are spec
+functions in the source, which use the reader's own limits and its own arithmetic for turning a code
+into a float. So a change to those could leave every proof true and stored bytes unreadable, and
+it's the tests that catch it.
 
 ## What's only tested
+- That those rules are FORMAT.md's, and that a code gives the float that it says. There are blocks
+  worked by hand for each method, and a second reader that's written from FORMAT.md alone
+  (tests/plain_reader.tests). It has to agree on drawn floats, on drawn blocks that no search would
+  make, and after any one bit of a short stream is flipped.
 - That the searches find the best power of ten and the best dictionary. A slow model that tries
-  them all has to give the same size for each block.
-- That the rest of the report is right, and that `inspect` gives the same one.
-- That the bytes are as FORMAT.md says, and that those which are cut short or impossible are refused.
+  them all has to give the same method and size for each block.
+- That a block's bytes don't depend on the other blocks, and that floats and their bit patterns give
+  the same bytes.
+- Which error a refusal gives, apart from the wrong precision, and the words that errors and reports
+  print.
+
+`stet prove --thorough` and `stet test --thorough --scripts` check all of that. After changing a
+claim, also run slow/importer.sh, which proves the package from another project.

@@ -1,4 +1,4 @@
-// The round trip, for each type that can be compressed. The package's users can't import this file.
+// The round trip and the report, for each type. The package's users can't import this file.
 
 import ./floatpack
 

@@ -10,7 +10,7 @@ pub const block_length = 1024
 // A number of values in one block.
 pub type Count = Int where 0 <= it <= block_length
 
-// A block has a field that no writer would have written.
+// A block breaks a rule in FORMAT.md.
 pub data Impossible {}
 
 // All that a block's size depends on, so that a search can price a block without making it.
