@@ -85,8 +85,9 @@ it's the tests that catch it.
   them all has to give the same method and size for each block.
 - That a block's bytes don't depend on the other blocks, and that floats and their bit patterns give
   the same bytes.
-- Which error a refusal gives, apart from the wrong precision, and the words that errors and reports
-  print.
+- That bytes which are cut short are always refused, and which error each refusal gives, apart from
+  the wrong precision.
+- The words that errors and reports print.
 
 `stet prove --thorough` and `stet test --thorough --scripts` check all of that. After changing a
 claim, also run slow/importer.sh, which proves the package from another project.

@@ -382,6 +382,10 @@ test "a failure names the block that's damaged" {
 
 test "reports and failures print in words" {
   expect "{round_trip(noise(1))[0]}" == "1 float in 11 bytes: raw, 64 bits each, 0 exceptions"
+  expect "{Error.unknown_format}"
+    == "these bytes aren't compressed floats, or are from a later version"
+  expect "{Error.truncated}" == "the compressed floats are cut short"
+  expect "{Error.trailing_bytes}" == "there's more data after the last block"
   expect "{Error.bad_block(1)}" == "block 1 is damaged"
   expect "{Error.wrong_precision(:single)}" == "these floats have 32 bits, so ask for such a type"
   expect "{Error.nan_would_change(7)}" == "float 7 is a NaN that only a u64 or a u32 can keep"
