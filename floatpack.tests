@@ -355,6 +355,20 @@ test "low bits that are always zero aren't stored" {
   expect round_trip(bell_curve(1024).map(value => F64(F32(value))))[0].size < 1024 * 29 / 8
 }
 
+test "one float with low bits is an exception, and the rest still drop their zeros" {
+  mostly_missing = List.filled(1023, F64.nan()) + [19.99]
+  expect round_trip(mostly_missing).map(each => (each.size, each.exception_count)) == [(18, 1)]
+
+  widened = bell_curve(1023).map(value => F64(F32(value))) + [0.1]
+  expect round_trip(widened)[0].size < 1024 * 29 / 8
+}
+
+test "an F32 can drop more than 16 zeros" {
+  // Each of 16 exponents has all 8 fractions of 3 bits, which leaves 20 zeros.
+  patterns = List.filled_by(1024, i => u32(0x100 + i % 128) << 20)
+  expect round_trip(patterns).map(each => (each.bits_per_value, each.exception_count)) == [(7, 0)]
+}
+
 test "noise is stored raw, and grows by three bytes a block" {
   expect round_trip(noise(2048)).all(each => each.method == :raw and each.size == 8192 + 3)
 }
