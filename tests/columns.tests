@@ -7,12 +7,14 @@ pub type Source =
   | decimals(places: Places, digits: DigitCount)
   | bell_curve(Places)
   | binary_fractions
+  | few_bits(FractionWidth)
   | constant(F64)
   | noise
 
 pub type Sources = List<Source> where 1 <= it.size <= 4
 pub type Places = Int where -24 <= it <= 24
 pub type DigitCount = Int where 1 <= it <= 17
+pub type FractionWidth = Int where 0 <= it <= 52
 
 fn Source.draw(self, edit rng: Rng, float_width: Int) -> u64 {
   value = match self {
@@ -21,6 +23,7 @@ fn Source.draw(self, edit rng: Rng, float_width: Int) -> u64 {
     }
     :bell_curve(places) => rng.normal() * F64.from_decimal(1, -places)
     :binary_fractions => F64(rng.below(4096)) / 256.0
+    :few_bits(width) => F64.from_bits(rng.normal().bits() >> (52 - width) << (52 - width))
     :constant(number) => number
     :noise => return rng.next() >> (64 - float_width)
   }

@@ -31,10 +31,14 @@ fn decimal_size(patterns: [u64], float_width: Int, places: Int) -> Int {
   block_size(patterns.size, 10, width, patterns.size - kept.size, float_width)
 }
 
-fn dictionary_size(patterns: [u64], float_width: Int, prefix_width: Int) -> Int {
-  zeros = min(patterns.map(each => each.trailing_zeros()).min() else 0, float_width - 16)
+fn dictionary_size(patterns: [u64], float_width: Int, prefix_width: Int, zeros: Int) -> Int {
   var counts = Map<u64, Int>()
-  for pattern in patterns { counts.increment(pattern >> (float_width - prefix_width)) }
+  for pattern in patterns {
+    if pattern % (u64(1) << zeros) == 0 {
+      counts.increment(pattern >> (float_width - prefix_width))
+    }
+  }
+
   commonest = counts.values().sorted().reversed()
 
   var smallest = Int.max_value()
@@ -60,7 +64,9 @@ fn least_sizes(patterns: [u64], float_width: Int) -> [Int; 3] {
   }
 
   for prefix_width in 1..=16 {
-    dictionary = min(dictionary, dictionary_size(patterns, float_width, prefix_width))
+    for zeros in 0..=min(48, float_width - prefix_width) {
+      dictionary = min(dictionary, dictionary_size(patterns, float_width, prefix_width, zeros))
+    }
   }
 
   [block_size(patterns.size, 0, float_width, 0, float_width), decimal, dictionary]
@@ -135,6 +141,8 @@ test "full blocks of everyday mixtures are the smallest there are" {
       [prices, prices, prices, prices, prices, :constant(1e12)],
       [:bell_curve(0)],
       [:binary_fractions, :noise],
+      [:constant(F64.nan()), prices],
+      [:few_bits(23), :few_bits(23), :few_bits(23), :bell_curve(0)],
       [:noise],
     ],
     1024,
