@@ -39,18 +39,20 @@ Each block of 1,024 floats takes the smallest of these. The floats that its meth
 listed whole, as exceptions.
 
 - **Decimal:** integers of up to 15 digits, times one power of ten from 1e-22 to 1e22.
-- **Dictionary:** up to 16 common runs of leading bits, and then each float's other bits.
+- **Dictionary:** up to 16 common runs of leading bits, and then each float's other bits, without
+  the zeros that they end in.
 - **Raw:** the floats as they are.
 
 bench/main.stet measured these, for ten million floats on one core of a Xeon:
 
 | For each float | Bits | Compress | Decompress |
 |-|-:|-:|-:|
-| Prices from 0.00 to 99.99 | 14.1 | 8 ns | 4 ns |
-| The same, with 5% missing | 18.1 | 10 ns | 3 ns |
-| Full-precision F64s | 57.1 | 17 ns | 4 ns |
-| Full-precision F32s | 27.9 | 28 ns | 4 ns |
-| Random bits | 64.0 | 100 ns | 5 ns |
+| Prices from 0.00 to 99.99 | 14.1 | 11 ns | 5 ns |
+| The same, with 5% missing | 18.1 | 14 ns | 5 ns |
+| The same, with 95% missing | 4.1 | 24 ns | 5 ns |
+| Full-precision F64s | 57.1 | 24 ns | 6 ns |
+| Full-precision F32s | 27.9 | 35 ns | 5 ns |
+| Random bits | 64.0 | 122 ns | 6 ns |
 
 ## What's proved
 - **The round trip.** Decompressing what was compressed, as the same type, always succeeds and gives

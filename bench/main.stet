@@ -38,6 +38,8 @@ fn main() {
   time("prices as F32s", prices.map(price => F32(price)))
   with_gaps = prices.map(price => if rng.below(20) == 0 { F64.nan() } else { price })
   time("prices, 5% missing", with_gaps.map(price => price.bits()))  // A NaN isn't == to itself.
+  sparse = prices.map(price => if rng.below(20) == 0 { price } else { F64.nan() })
+  time("prices, 95% missing", sparse.map(price => price.bits()))
   time("whole numbers", List.filled_by(count, _ => F64(rng.below(1000))))
   time("full precision", List.filled_by(count, _ => rng.normal()))
   time("full precision F32s", List.filled_by(count, _ => F32(rng.normal())))

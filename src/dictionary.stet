@@ -1,25 +1,26 @@
 // The dictionary method, for floats that use their full precision. Their low bits are noise, but
 // the sign, the exponent and the first few bits of the fraction take only a few values in a block.
 //
-// A float is cut into a prefix, a suffix and any low bits that are zero in the whole block. Its
-// code is the prefix's index in the dictionary, and then the suffix. Leaving out the zeros is what
-// shrinks a block of NaNs, or of F32s that were widened to F64s.
+// A float is cut into a prefix, a suffix and some low bits that are zero. Its code is the prefix's
+// index in the dictionary, and then the suffix. Leaving out the zeros is what shrinks a block of
+// NaNs, or of F32s that were widened to F64s. A float that has too few of them is an exception.
 
 must not panic
 
 import cursor { Cursor }
 import sorted/numbers
 import ./float { Precision }
-import ./layout { Impossible, Shape, block_length }
+import ./layout { Count, Impossible, Shape, block_length }
 import ./packing { Width }
 
 const max_prefix_width = 16
 const max_index_width = 4
+const max_zero_width = 64 - max_prefix_width
 const max_entries = 1 << max_index_width
 
 type PrefixWidth = Int where 1 <= it <= max_prefix_width
 type IndexWidth = Int where 0 <= it <= max_index_width
-type ZeroWidth = Int where 0 <= it <= 64 - max_prefix_width
+type ZeroWidth = Int where 0 <= it <= max_zero_width
 type SuffixWidth = Int where 0 <= it < 64
 
 pub type Dictionary {
@@ -52,21 +53,62 @@ pub fn search(patterns: [u64], precision: Precision, limit: Int) -> Dictionary? 
   claim terminates
   claim if result is some(found) { found.suits(precision) }
 
-  below_prefix = precision.width() - max_prefix_width
-  zero_width = min(union(patterns).trailing_zeros(), below_prefix)
+  most_zeros = min(max_zero_width, precision.width() - 1)
+  var ending_in = [0; max_zero_width + 1]  // How many floats end in each number of zeros.
+  for done, pattern in patterns {
+    invariant ending_in.sum() == done and every count in ending_in { 0 <= count <= done }
 
-  // A block of decimals is usually smaller than the shortest suffixes alone would be.
-  if packing.size(patterns.size, below_prefix - zero_width) >= limit { return none }
+    ending_in[min(pattern.trailing_zeros(), most_zeros)] += 1
+  }
 
-  var best: Dictionary? = none, best_size = limit
-  var groups = group_by_prefix(patterns, below_prefix)
+  // Dropping fewer zeros widens every code, so it can only help if it keeps another float.
+  var best = Best { dictionary: none, size: limit }, kept_count = 0
+  for zeros in reverse 0..most_zeros + 1 {
+    invariant best.suits(precision)
+    invariant kept_count >= 0 and kept_count + ending_in[..zeros].sum() <= patterns.size
+
+    if ending_in[zeros] == 0 { continue }
+    kept_count += ending_in[zeros]
+    if least_size(patterns.size, kept_count, precision, zeros) < best.size {
+      best.consider(patterns, precision, zeros)
+    }
+  }
+
+  best.dictionary
+}
+
+// Returns the least that a block can take, if only `kept_count` of its floats end in these zeros.
+fn least_size(count: Count, kept_count: Count, precision: Precision, zeros: ZeroWidth) -> Int {
+  require kept_count <= count
+
+  Shape {
+    precision,
+    count,
+    parameter_size: parameter_size(0),
+    width: max(precision.width() - max_prefix_width - zeros, 0),
+    exception_count: count - kept_count,
+  }.size()
+}
+
+type Best { dictionary: Dictionary?, size: Int }
+
+// Tries each width of prefix and of index, for the floats that end in at least this many zeros.
+fn Best.consider(edit self, patterns: [u64], precision: Precision, zeros: ZeroWidth) {
+  require patterns.size <= block_length
+
+  claim if (old self).suits(precision) { @suits(precision) }
+
+  kept = patterns.filter(pattern => (pattern & packing.mask(zeros)) == 0)
+  var groups = group_by_prefix(kept, precision.width() - max_prefix_width)
   for prefix_width in reverse 1..=max_prefix_width {
     invariant total(groups) <= patterns.size
     invariant every group in groups { group.prefix < 1 << prefix_width }
-    invariant if best is some(found) { found.suits(precision) }
+    invariant if (old self).suits(precision) { @suits(precision) }
 
+    // An F32's prefix may reach into its zeros.
+    zero_width = min(zeros, precision.width() - prefix_width)
     suffix_width = precision.width() - prefix_width - zero_width
-    if packing.size(patterns.size, suffix_width) >= best_size { break }
+    if packing.size(patterns.size, suffix_width) >= @size { break }
 
     listed = commonest(groups)
     for index_width in 0..=min(max_index_width, prefix_width) {
@@ -79,25 +121,20 @@ pub fn search(patterns: [u64], precision: Precision, limit: Int) -> Dictionary? 
         exception_count: patterns.size - entries.sum(group => Int(group.count)),
       }
 
-      if shape.size() < best_size {
+      if shape.size() < @size {
         var prefixes = entries.map(group => group.prefix)
         prefixes.grow_to(1 << index_width, 0)
-        best = Dictionary { prefixes, index_width, suffix_width, zero_width }
-        best_size = shape.size()
+        @dictionary = Dictionary { prefixes, index_width, suffix_width, zero_width }
+        @size = shape.size()
       }
     }
 
     groups = shortened(groups)
   }
-
-  best
 }
 
-// Returns the bits that are set in any of the patterns.
-simd fn union(patterns: [u64]) -> u64 {
-  var bits = u64(0)
-  for pattern in patterns { bits |= pattern }
-  bits
+spec fn Best.suits(self, precision: Precision) -> Bool {
+  if @dictionary is some(found) { found.suits(precision) } else { true }
 }
 
 // Returns the groups in order of their prefixes, which are the 16 bits above `shift`.
