@@ -60,6 +60,7 @@ bench/main.stet measured these, for ten million floats on one core of a Xeon:
   Asking for the other precision always fails.
 - **Integers.** A float is stored as an integer only if that integer decodes to its bits. Any other
   is an exception. The code checks that for each float as it compresses.
+- **Dictionaries.** A code gives the prefix that it names, then its suffix, then the zeros.
 - **The smallest block.** In the bytes that `compress` returns, each block is the smallest of three:
   raw, and whatever the decimal and dictionary searches find for its floats. Raw wins a tie, and
   then decimal. So data grows by at most 14 bytes, plus 3 for each block.
@@ -74,13 +75,13 @@ bench/main.stet measured these, for ten million floats on one core of a Xeon:
   of memory.
 
 The proofs take the claims of Stet's own libraries as given. Their "format's rules" are spec
-functions in the source, which use the reader's own limits and its own arithmetic for turning a code
-into a float. So a change to those could leave every proof true and stored bytes unreadable, and
-it's the tests that catch it.
+functions in the source, which use the reader's own limits and its own arithmetic for turning a
+decimal into a float. So a change to those could leave every proof true and stored bytes unreadable,
+and it's the tests that catch it.
 
 ## What's only tested
-- That those rules are FORMAT.md's, and that a code gives the float that it says. There are blocks
-  worked by hand for each method, and a second reader that's written from FORMAT.md alone
+- That those rules are FORMAT.md's, and that a decimal's code gives the float that it says. There
+  are blocks worked by hand for each method, and a second reader that's written from FORMAT.md alone
   (tests/plain_reader.tests). It has to agree on drawn floats, on drawn blocks that no search would
   make, and after any one bit of a short stream is flipped.
 - That the searches find the best power of ten and the best dictionary. A slow model that tries

@@ -234,10 +234,22 @@ inline fn join(index: u64, index_width: IndexWidth, rest: u64, suffix_width: Suf
 }
 
 pub simd fn Dictionary.patterns(self, codes: [u64]) -> List<u64> {
+  // From its highest bit down, each float is the prefix that its code names, a suffix and zeros.
+  claim result.size == codes.size and every at, code in codes {
+    if @prefixes.get(Int(code >> @suffix_width)) is some(prefix) {
+      suffix = code & packing.mask(@suffix_width)
+      result[at] == (u64(prefix) <<% (@suffix_width + @zero_width)) | (suffix <<% @zero_width)
+    }
+  }
+
   (suffix_width, zero_width, suffix_mask) =
     (@suffix_width, @zero_width, packing.mask(@suffix_width))
   var high_bits = [u64(0); max_entries]
   for index, prefix in @prefixes {
+    invariant every i in 0..index {
+      high_bits[i] == u64(@prefixes[i]) <<% (suffix_width + zero_width)
+    }
+
     high_bits[index] = u64(prefix) <<% (suffix_width + zero_width)
   }
 
