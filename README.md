@@ -59,7 +59,8 @@ bench/main.stet measured these, for ten million floats on one core of a Xeon:
   the same bits in the same order. That holds for any array of any of the four types (proved.stet).
   Asking for the other precision always fails.
 - **Integers.** A float is stored as an integer only if that integer decodes to its bits. Any other
-  is an exception. The code checks that for each float as it compresses.
+  is an exception. The code checks that for each float as it compresses, and lists no float that
+  its code gives back.
 - **Dictionaries.** A code gives the prefix that it names, then its suffix, then the zeros.
 - **The smallest block.** In the bytes that `compress` returns, each block is the smallest of three:
   raw, and whatever the decimal and dictionary searches find for its floats. Raw wins a tie, and

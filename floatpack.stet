@@ -27,7 +27,6 @@ pub type Places = decimal.Places
 pub const block_length = layout.block_length
 
 const signature: [u8; 3] = ['F', 'P', 1]
-const max_header_size = signature.size + 1 + leb128.max_size
 
 pub data Compressed { bytes: List<u8>, report: Report }
 
@@ -99,13 +98,13 @@ pub fn compress<T: Value>(values: [T]) -> Compressed {
   // Each block's report says what's in that block's bytes.
   claim any starts: List<Int> { result.report.describes(result.bytes, values.size, starts) }
 
-  // The floats grow by at most a header, and three bytes a block.
-  claim result.bytes.size
-    <= max_header_size + values.size * T.precision.size() + 3 * values.size.ceil_div(block_length)
+  // The floats grow by at most a header, and three bytes a block. The limits are README.md's, and
+  // are written out so that they can't move with the code's.
+  claim result.bytes.size <= 14 + values.size * T.precision.size() + 3 * values.size.ceil_div(1024)
 
   // The report accounts for every float, and for every byte after the header.
   claim result.report.blocks.sum(each => each.count) == values.size
-  claim 0 < result.bytes.size - result.report.blocks.sum(each => each.size) <= max_header_size
+  claim 0 < result.bytes.size - result.report.blocks.sum(each => each.size) <= 14
 
   var bytes: List<u8> = signature, blocks = List<BlockReport>()
   bytes.push(u8(T.precision.size()))

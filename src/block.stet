@@ -86,6 +86,12 @@ fn encode(patterns: [u64], precision: Precision, take method: Method) -> Block {
   claim result.holds(patterns)
   claim result.codes.size == patterns.size and result.precision == precision
   claim result.method == method
+
+  // A float that its code gives back isn't listed as well.
+  claim every exception in result.exceptions {
+    method.patterns(result.codes, precision).get(exception.position) != exception.pattern
+  }
+
   claim if method is :raw { result.exceptions.is_empty() }
 
   codes = method.codes(patterns, precision)
