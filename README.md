@@ -72,6 +72,8 @@ bench/main.stet measured these, for ten million floats on one core of a Xeon:
   and `inspect` read no others. So they refuse padding that isn't zero, two exceptions at one
   position, a count in more bytes than it needs, and a decimal of 16 digits. They read all bytes
   that do keep the rules, unless the type that's asked for would change a float.
+- **Bytes that are cut short.** If `decompress` or `inspect` reads some bytes, it refuses them when
+  any number are taken off their end, or added to it.
 - **No crashes.** No floats and no bytes can make a call panic or loop forever, short of running out
   of memory.
 
@@ -89,8 +91,7 @@ and it's the tests that catch it.
   them all has to give the same method and size for each block.
 - That a block's bytes don't depend on the other blocks, and that floats and their bit patterns give
   the same bytes.
-- That bytes which are cut short are always refused, and which error each refusal gives, apart from
-  the wrong precision.
+- Which error each refusal gives, apart from the wrong precision.
 - The words that errors and reports print.
 
 `stet prove --thorough` and `stet test --thorough --scripts` check all of that. After changing a

@@ -152,6 +152,15 @@ pub fn decompress<T: Value>(bytes: [u8]) -> List<T> fails Error {
     }
   }
 
+  // Nothing may follow them. So no part of them is read either, which proved.stet shows.
+  claim every original: List<u64> {
+    every starts: List<Int> {
+      if has_stream(bytes, original, T.precision, starts) and starts[starts.size - 1] < bytes.size {
+        fails
+      }
+    }
+  }
+
   // Floats of the other precision are refused, even where they could be converted exactly.
   claim every original: List<u64> {
     every starts: List<Int> {
@@ -183,7 +192,7 @@ pub fn decompress<T: Value>(bytes: [u8]) -> List<T> fails Error {
     invariant has_blocks(bytes, patterns_of(values), T.precision, seen)
     invariant every original: List<u64> {
       every starts: List<Int> {
-        if is_stream(bytes, original, T.precision, starts) {
+        if has_stream(bytes, original, T.precision, starts) {
           header.count == original.size
             and input.rest == bytes[starts[index]..]
             and patterns_of(values) == original[..floats_before(index, original.size)]
@@ -198,7 +207,7 @@ pub fn decompress<T: Value>(bytes: [u8]) -> List<T> fails Error {
     // This block gave its own floats, and left the input at the next one.
     prove every original: List<u64> {
       every starts: List<Int> {
-        if is_stream(bytes, original, T.precision, starts) {
+        if has_stream(bytes, original, T.precision, starts) {
           patterns == block_of(original, index) and input.rest == bytes[starts[index + 1]..]
         }
       }
@@ -232,6 +241,17 @@ pub fn inspect(bytes: [u8]) -> Report fails Error {
     }
   }
 
+  // Nothing may follow them. So no part of them is read either, which proved.stet shows.
+  claim every report: Report {
+    every count: Size {
+      every starts: List<Int> {
+        if report.describes_start(bytes, count, starts) and starts[starts.size - 1] < bytes.size {
+          fails :trailing_bytes
+        }
+      }
+    }
+  }
+
   var input = cursor.new(bytes), blocks = List<BlockReport>()
   header = read_header(edit input)
 
@@ -244,7 +264,7 @@ pub fn inspect(bytes: [u8]) -> Report fails Error {
     invariant every report: Report {
       every count: Size {
         every starts: List<Int> {
-          if report.describes(bytes, count, starts) {
+          if report.describes_start(bytes, count, starts) {
             header == Header { precision: report.precision, count }
               and input.rest == bytes[starts[index]..]
               and blocks == report.blocks[..index]
@@ -415,8 +435,12 @@ fn block_count(float_count: Size) -> Size { float_count.ceil_div(block_length) }
 
 // Whether the bytes hold these bit patterns. `starts` has each block's offset, and then their end.
 pub spec fn is_stream(bytes: [u8], patterns: [u64], precision: Precision, starts: [Int]) -> Bool {
+  has_stream(bytes, patterns, precision, starts) and starts[starts.size - 1] == bytes.size
+}
+
+// The same, though other bytes may follow the last block.
+pub spec fn has_stream(bytes: [u8], patterns: [u64], precision: Precision, starts: [Int]) -> Bool {
   starts.size == patterns.size.ceil_div(block_length) + 1
-    and starts[starts.size - 1] == bytes.size
     and has_header(bytes, precision, patterns.size, starts[0])
     and has_blocks(bytes, patterns, precision, starts)
 }
@@ -449,8 +473,12 @@ spec fn has_best_blocks(bytes: [u8], patterns: [u64], precision: Precision, star
 
 // Whether the bytes keep the format's rules for `count` floats, and this is their report.
 pub spec fn Report.describes(self, bytes: [u8], count: Size, starts: [Int]) -> Bool {
+  @describes_start(bytes, count, starts) and starts[starts.size - 1] == bytes.size
+}
+
+// The same, though other bytes may follow the last block.
+pub spec fn Report.describes_start(self, bytes: [u8], count: Size, starts: [Int]) -> Bool {
   starts.size == count.ceil_div(block_length) + 1
-    and starts[starts.size - 1] == bytes.size
     and has_header(bytes, @precision, count, starts[0])
     and has_reports(bytes, @blocks, Header { precision: @precision, count }, starts)
 }

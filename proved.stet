@@ -72,3 +72,37 @@ fn keeps_report<T: floatpack.Value>(values: [T]) -> Bool {
   compressed = floatpack.compress(values)
   floatpack.inspect(compressed.bytes) == compressed.report
 }
+
+// Bytes that can be read are refused if they're cut short anywhere.
+
+pub fn cut_bytes_give_no_report(bytes: [u8], size: Size) -> Bool {
+  require size < bytes.size
+
+  claim result
+
+  _ = floatpack.inspect(bytes[..size]) catch _ { return true }
+  _ = floatpack.inspect(bytes) catch _ { return true }
+  false
+}
+
+pub fn cut_bytes_give_no_floats(bytes: [u8], size: Size) -> Bool {
+  require size < bytes.size
+
+  claim result
+
+  refuses_one<F64>(bytes, size)
+    and refuses_one<F32>(bytes, size)
+    and refuses_one<u64>(bytes, size)
+    and refuses_one<u32>(bytes, size)
+}
+
+// Whether `decompress` refuses the bytes, or else their first `size`.
+fn refuses_one<T: floatpack.Value>(bytes: [u8], size: Size) -> Bool {
+  require size < bytes.size
+
+  claim result
+
+  _ = floatpack.decompress<T>(bytes[..size]) catch _ { return true }
+  _ = floatpack.decompress<T>(bytes) catch _ { return true }
+  false
+}

@@ -4,7 +4,7 @@ part of floatpack
 proof fn next_block(bytes: [u8], precision: Precision, index: Size, rest: [u8]) {
   claim every original: List<u64> {
     every starts: List<Int> {
-      if is_stream(bytes, original, precision, starts)
+      if has_stream(bytes, original, precision, starts)
           and index + 1 < starts.size
           and rest == bytes[starts[index]..] {
         end = starts[index + 1] - starts[index]
@@ -22,7 +22,7 @@ proof fn next_report(bytes: [u8], header: Header, index: Size, rest: [u8]) {
   claim every report: Report {
     every count: Size {
       every starts: List<Int> {
-        if report.describes(bytes, count, starts)
+        if report.describes_start(bytes, count, starts)
             and header == Header { precision: report.precision, count }
             and index + 1 < starts.size
             and rest == bytes[starts[index]..] {
