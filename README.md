@@ -32,6 +32,10 @@ file or another language, use the patterns,** because Stet's F64 and F32 have on
 There's no checksum, so a flipped bit can give wrong floats. Eight bytes can stand for 1,024 floats,
 so if the bytes are a stranger's, add up the counts from `inspect` before you decompress them.
 
+Stet refuses `must not panic` in a file that calls this package, since it doesn't use the package's
+claims for that line. Write `must only panic explicitly`, and put `claim never panics` on the
+function that makes the call. That does cover the package, as test/importer.sh shows.
+
 demo/main.stet is a longer example, and FORMAT.md describes the bytes.
 
 ## Methods
@@ -95,4 +99,4 @@ and it's the tests that catch it.
 - The words that errors and reports print.
 
 `stet prove --thorough` and `stet test --thorough --scripts` check all of that. After changing a
-claim, also run slow/importer.sh, which proves the package from another project.
+claim, also run slow/as_dependency.sh, which proves every claim again from another project.

@@ -1,7 +1,6 @@
 #!/bin/sh
 # Adds the package to a new project, and proves and runs a program there. An importer proves the
 # generic calls for any type, and without proofs/found, so this can fail while `stet prove` passes.
-# Run it from the package's top after changing a claim.
 set -e
 package=$(pwd)
 project=$(mktemp -d)
@@ -11,7 +10,20 @@ cd "$project"
 stet new . tool empty >/dev/null
 stet add "$package" local/floatpack
 cat >src/main.stet <<'END'
+must only panic explicitly
+
 import local/floatpack
+
+// This is the way that README.md gives to rule out a panic.
+fn count_floats(bytes: [u8]) -> Size {
+  claim never panics
+
+  if floatpack.inspect(bytes).precision is :single {
+    floatpack.decompress<F32>(bytes).size
+  } else {
+    floatpack.decompress<F64>(bytes).size
+  }
+}
 
 fn comes_back(patterns: [u64]) -> Bool {
   claim never panics
@@ -26,6 +38,7 @@ fn main() -> u8 {
   is_right = compressed.bytes.size == 42
     and floatpack.inspect(compressed.bytes) == compressed.report
     and floatpack.decompress<F64>(compressed.bytes) == prices
+    and count_floats(compressed.bytes) == 8
     and comes_back(prices.map(price => price.bits()))
 
   if is_right { 0 } else { 1 }
@@ -33,5 +46,4 @@ fn main() -> u8 {
 END
 
 stet prove --thorough
-stet prove --fresh deps
 stet run
