@@ -150,6 +150,14 @@ test "full blocks of everyday mixtures are the smallest there are" {
   )
 }
 
+// No prefix is common here, so the best dictionary lists both signs, and only saves the zeros.
+test "noise that ends in zeros is the smallest there is" {
+  var rng = random.new(1)
+  patterns = List.filled_by(1024, _ => rng.next() >> 40 << 8)
+  check(patterns.map(pattern => u32(pattern)), patterns, 32)
+  check(patterns.map(pattern => pattern << 32), patterns.map(pattern => pattern << 32), 64)
+}
+
 // Returns the least sizes by raw, decimal and dictionary, and the kind that the package chose.
 fn contest<T: floatpack.Value>(values: [T]) -> ([Int; 3], Kind) {
   sizes = least_sizes(values.map(value => value.pattern()), T.precision.width())
