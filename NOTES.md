@@ -9,7 +9,12 @@
 - **Should damage be detected?** The spec doesn't ask for a checksum, so there's none. Bytes that
   are cut short or impossible are refused, but a flipped bit can give wrong floats. "Impossible"
   means that they break a rule in FORMAT.md, even one that leaves the floats clear, such as padding
-  that isn't zero, since that's the only sign of damage there is.
+  that isn't zero, since that's the only sign of damage there is. In a block of prices, over
+  99% of the bits can be flipped unnoticed.
+- **Should `decompress` take a limit on the number of floats?** The spec doesn't ask for one, so
+  there's none, and 1 MB of valid bytes can ask for 1 GB. A caller who reads a stranger's bytes has
+  to check the counts from `inspect` first, or can run out of memory. The alternative is an
+  optional limit, with an error of its own.
 
 ## Rules that always hold
 1. Every float comes back with the bits that it went in with, including negative zero, the
@@ -18,7 +23,8 @@
 3. Each block takes the smallest method that was tried, so my data never grows by more than its
    headers.
 4. The report says what's really in the bytes.
-5. No input crashes or hangs my program, whether it's odd floats or damaged bytes.
+5. No input crashes or hangs my program, whether it's odd floats or damaged bytes, so long as the
+   floats fit in memory.
 6. Bytes that I stored stay readable. Any that keep FORMAT.md's rules are read, and no others.
 
 ## Other rules
@@ -27,4 +33,6 @@
 - Floats and their bit patterns give the same bytes, and either type can read them.
 - Asking for the other precision fails, even where F32s could be widened exactly.
 - A decimal block keeps every float that converts, so one far from the rest widens all of its codes.
+- A missing value among decimals is an exception, which takes 10 bytes, or 6 for an F32. Where most
+  are missing, it's the others that are exceptions.
 - A few floats are stored raw if a method's parameters would cost more than it saves.

@@ -91,8 +91,9 @@ and it's the tests that catch it.
   are blocks worked by hand for each method, and a second reader that's written from FORMAT.md alone
   (tests/plain_reader.tests). It has to agree on drawn floats, on drawn blocks that no search would
   make, and after any one bit of a short stream is flipped.
-- That the searches find the best power of ten and the best dictionary. A slow model that tries
-  them all has to give the same method and size for each block.
+- That anything shrinks, since searches that found nothing would meet every claim. A slow model
+  tries each power of ten, keeping every float that converts, and each dictionary that FORMAT.md
+  allows. It has to give the same method and size for each block.
 - That a block's bytes don't depend on the other blocks, and that floats and their bit patterns give
   the same bytes.
 - Which error each refusal gives, apart from the wrong precision.
