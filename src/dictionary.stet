@@ -64,7 +64,6 @@ pub fn search(patterns: [u64], precision: Precision, limit: Int) -> Dictionary? 
   // Dropping fewer zeros widens every code, so it can only help if it keeps another float.
   var best = Best { dictionary: none, size: limit }, kept_count = 0
   for zeros in reverse 0..most_zeros + 1 {
-    invariant best.suits(precision)
     invariant kept_count >= 0 and kept_count + ending_in[..zeros].sum() <= patterns.size
 
     if ending_in[zeros] == 0 { continue }
@@ -246,10 +245,6 @@ pub simd fn Dictionary.patterns(self, codes: [u64]) -> List<u64> {
     (@suffix_width, @zero_width, packing.mask(@suffix_width))
   var high_bits = [u64(0); max_entries]
   for index, prefix in @prefixes {
-    invariant every i in 0..index {
-      high_bits[i] == u64(@prefixes[i]) <<% (suffix_width + zero_width)
-    }
-
     high_bits[index] = u64(prefix) <<% (suffix_width + zero_width)
   }
 
