@@ -1,38 +1,50 @@
 # Notes
 
 ## Open questions
-- **Which NaNs does "the identical bit pattern" cover?** We take it to mean all of them. But Stet's
-  F64 and F32 have only one NaN, and `from_bits` drops any other's sign and payload before this
-  package could see it. So the package also takes and returns bit patterns, as u64 and u32, and
-  those keep every NaN. If stored bytes hold a NaN that an F64 or an F32 would change, asking for
-  that type fails.
-- **Should damage be detected?** The spec doesn't ask for a checksum, so there's none. Bytes that
-  are cut short or impossible are refused, but a flipped bit can give wrong floats. "Impossible"
-  means that they break a rule in FORMAT.md, even one that leaves the floats clear, such as padding
-  that isn't zero, since that's the only sign of damage there is. In a block of prices, over
-  99% of the bits can be flipped unnoticed.
-- **Should `decompress` take a limit on the number of floats?** The spec doesn't ask for one, so
-  there's none, and 1 MB of valid bytes can ask for 1 GB. A caller who reads a stranger's bytes has
-  to check the counts from `inspect` first, or can run out of memory. The alternative is an
-  optional limit, with an error of its own.
+None.
 
 ## Rules that always hold
 1. Every float comes back with the bits that it went in with, including negative zero, the
    infinities and every NaN.
-2. A value is stored as an integer only after that integer has been turned back into the same bits.
-3. Each block takes the smallest method that was tried, so my data never grows by more than its
-   headers.
+2. A value is stored as an integer, or as a step to one, only after that integer has been turned
+   back into the same bits. A filler stands only for its own exact pattern.
+3. Each block is the smallest that was tried, so my data never grows by more than its headers.
 4. The report says what's really in the bytes.
 5. No input crashes or hangs my program, whether it's odd floats or damaged bytes, so long as the
    floats fit in memory.
-6. Bytes that I stored stay readable. Any that keep FORMAT.md's rules are read, and no others.
+6. Bytes that I stored stay readable. Any that keep FORMAT.md's rules are read, and no others. What
+   version 1 refused stays refused under that number.
+7. Upgrading never costs me a byte. Any array either takes fewer bytes than it did before there were
+   series and fillers, or gives exactly the same bytes.
 
 ## Other rules
-- If two methods give the same size, raw wins over decimal, and decimal over dictionary.
+- Every NaN is kept through bit patterns, as u64s or u32s. If stored bytes hold a NaN that an F64 or
+  an F32 would change, asking for that type fails.
+- There's no checksum. Bytes that are cut short or impossible are refused, even where the floats are
+  clear, as with padding that isn't zero. But a flipped bit can give wrong floats.
+- Decompressing takes no limit, since the report gives the counts first.
+- An array is marked as version 2 only if one of its blocks has a series or a filler. A release that
+  only knows version 1 then calls it a later version, and not damaged.
+- The smallest block wins. At equal sizes, no filler beats a filler, and a lower filler pattern
+  beats a higher. Among methods the order is raw, decimal, dictionary, series. Among series, fewer
+  places win.
+- A series takes at most 24 bytes, plus its exceptions, plus for each float the bits needed for its
+  largest step less its smallest. An exception counts as a step of zero.
+- A block tries having no filler, and each of these as its one filler: its commonest pattern, its
+  commonest NaN, and its lowest and highest floats. Those count the infinities but not NaNs, and
+  -0.0 is below 0.0. Of patterns that are equally common, it tries the lower as an unsigned number.
+- A block with a filler takes at most what its other floats would take alone, plus a bit for each
+  float, rounded up to bytes, plus 12 bytes.
+- A report's count and size include the fillers. Its method, bits and exceptions describe the other
+  floats, and are raw with no exceptions if there are none.
+- The printed line shows a filler as a float of the block's precision. Negative zero is `-0`, and
+  every NaN is `NaN`, so it's the report's pattern that tells NaNs apart.
 - A block doesn't depend on any other, so the same floats always give the same block.
 - Floats and their bit patterns give the same bytes, and either type can read them.
 - Asking for the other precision fails, even where F32s could be widened exactly.
-- A decimal block keeps every float that converts, so one far from the rest widens all of its codes.
-- A missing value among decimals is an exception, which takes 10 bytes, or 6 for an F32. Where most
-  are missing, it's the others that are exceptions.
+- A decimal block or a series keeps every float that converts, so one far from the rest widens all
+  of its codes, unless it's the filler.
+- A missing value that isn't the filler is an exception, which takes 10 bytes, or 6 for an F32.
 - A few floats are stored raw if a method's parameters would cost more than it saves.
+- On the benchmark's columns, compressing may take up to three times as long as it did before there
+  were series and fillers, and decompressing twice.
