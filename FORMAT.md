@@ -7,10 +7,13 @@ exception when its code would have done, is still read.
 
 | Bytes | Field |
 |-|-|
-| 3 | `F`, `P` and the version, which is 1 |
+| 3 | `F`, `P` and the version, which is 1 or 2 |
 | 1 | The size of a float: 4 or 8 |
 | 1 to 9 | The number of floats, up to 2^56, in as few LEB128 bytes as it takes |
 | The rest | A block for each 1,024 floats, and one for any that are left over. Nothing follows them |
+
+Version 1 has methods 0 to 2, and a block that starts with any other byte is impossible in it.
+Version 2 adds the series. `compress` writes version 1 unless a block needs version 2.
 
 ## A block
 A block's method turns each float into a *code*, and all of its codes have the same width. A float
@@ -52,3 +55,19 @@ From its highest bit down, a float is a prefix of 1 to 16 bits, a suffix, and so
 | 2 for each possible index | The prefixes, each of which fits in a prefix's width |
 
 A code's high bits are the index of its prefix, and its low bits are the suffix.
+
+## Method 3: series
+| Bytes | Parameter |
+|-|-|
+| 1 | `places`, signed, from -22 to 22 |
+| 1 | The width of a code, up to 52 |
+| 8 | `base`, signed, of at most 15 digits |
+| 8 | `least_step`, signed, from -1,999,999,999,999,998 to 1,999,999,999,999,998 |
+
+Each code gives an integer. The block's first is base + code, and each other is the one before it +
+least_step + code. An integer stands for a float just as a decimal's base + code does. Every integer
+has at most 15 digits, whether it's positive or negative.
+
+An exception replaces a float, and not its integer. So that integer still has at most 15 digits, and
+the next step is from it. `compress` gives an exception the integer before it, which is a step of
+zero. If there's none before it, it takes the block's first.

@@ -26,7 +26,14 @@ pub type Places = decimal.Places
 // Every block but the last holds this many floats.
 pub const block_length = layout.block_length
 
-const signature: [u8; 3] = ['F', 'P', 1]
+const signature: [u8; 2] = ['F', 'P']
+
+type Version = u8 where 1 <= it <= 2
+
+// Returns the first version of the format in which a block can start with this byte.
+fn version_for(first_byte: u8) -> Version {
+  if first_byte <= 2 { 1 } else { 2 }
+}
 
 pub data Compressed { bytes: List<u8>, report: Report }
 
@@ -44,6 +51,7 @@ pub type Method =
   | raw
   | decimal(Places)  // The number of decimal places. With -3, the integers count thousands.
   | dictionary(Int)  // The number of leading bits that are looked up.
+  | series(Places)   // The number of decimal places, as for `decimal`.
 
 Method is Shown {
   fn text(self) -> Text {
@@ -51,6 +59,7 @@ Method is Shown {
       :raw => "raw"
       :decimal(places) => "integers times 1e{-places}"
       :dictionary(width) => "a dictionary of {width} leading bits"
+      :series(places) => "a series of integers times 1e{-places}"
     }
   }
 }
@@ -107,7 +116,7 @@ pub fn compress<T: Value>(values: [T]) -> Compressed {
   claim 0 < result.bytes.size - result.report.blocks.sum(each => each.size) <= 14
 
   var bytes: List<u8> = signature, blocks = List<BlockReport>()
-  bytes.push(u8(T.precision.size()))
+  bytes.extend([1, u8(T.precision.size())])
   leb128.put(edit bytes, u64(values.size))
 
   spec header_size = bytes.size
@@ -119,7 +128,7 @@ pub fn compress<T: Value>(values: [T]) -> Compressed {
     invariant has_reports(
       bytes,
       blocks,
-      Header { precision: T.precision, count: values.size },
+      Header { version: 1, precision: T.precision, count: values.size },
       starts,
     )
     invariant blocks.sum(each => each.count) == min(index * block_length, values.size)
@@ -265,7 +274,7 @@ pub fn inspect(bytes: [u8]) -> Report fails Error {
       every count: Size {
         every starts: List<Int> {
           if report.describes_start(bytes, count, starts) {
-            header == Header { precision: report.precision, count }
+            header == Header { version: bytes[2], precision: report.precision, count }
               and input.rest == bytes[starts[index]..]
               and blocks == report.blocks[..index]
           }
@@ -306,6 +315,7 @@ fn describe(stored: Block) -> BlockReport {
     :raw => :raw
     :decimal(scale) => :decimal(scale.places)
     :dictionary(entries) => :dictionary(entries.prefix_width(shape.precision))
+    :series(steps) => :series(steps.places)
   }
 
   BlockReport {
@@ -317,18 +327,20 @@ fn describe(stored: Block) -> BlockReport {
   }
 }
 
-data Header { precision: Precision, count: Size }
+data Header { version: Version, precision: Precision, count: Size }
 
 fn read_header(edit input: Cursor) -> Header fails Error {
   spec bytes = old input.rest
   claim if succeeds {
     end = bytes.size - input.rest.size
-    has_header(bytes, result.precision, result.count, end) and input.rest == bytes[end..]
+    has_header(bytes, result.precision, result.count, end)
+      and result.version == bytes[2]
+      and input.rest == bytes[end..]
   }
 
   claim every header: Header {
     every end: Size {
-      if has_header(bytes, header.precision, header.count, end) {
+      if has_header(bytes, header.precision, header.count, end) and header.version == bytes[2] {
         succeeds and result == header and input.rest == bytes[end..]
       }
     }
@@ -336,13 +348,14 @@ fn read_header(edit input: Cursor) -> Header fails Error {
 
   {
     if input.bytes(signature.size) != signature { fail Error.unknown_format }
+    version = Version.of(input.u8()) else fail Error.unknown_format
     precision: Precision = match input.u8() {
       4 => :single
       8 => :double
       else => fail Error.unknown_format
     }
 
-    Header { precision, count: read_count(edit input) }
+    Header { version, precision, count: read_count(edit input) }
   } catch cursor.Error(problem) {
     fail if problem.kind is :truncated { Error.truncated } else { Error.unknown_format }
   }
@@ -378,11 +391,14 @@ fn read_block(edit input: Cursor, header: Header, index: Size) -> Block fails Er
       and result.shape().precision == header.precision
       and result.size() <= bytes.size
       and result.is_written_as(bytes[..result.size()])
+      and version_has(header.version, bytes)
       and input.rest == bytes[result.size()..]
   }
 
   claim every end: Size {
-    if end <= bytes.size and block.is_valid(bytes[..end], length, header.precision) {
+    if end <= bytes.size
+        and version_has(header.version, bytes)
+        and block.is_valid(bytes[..end], length, header.precision) {
       succeeds and result.size() == end
     }
   }
@@ -391,10 +407,15 @@ fn read_block(edit input: Cursor, header: Header, index: Size) -> Block fails Er
     every patterns: List<u64> {
       if patterns.size == length
           and end <= bytes.size
+          and version_has(header.version, bytes)
           and block.stores(bytes[..end], patterns, header.precision) {
         succeeds and result.holds(patterns) and input.rest == bytes[end..]
       }
     }
+  }
+
+  if input.rest.first() is some(first) and version_for(first) > header.version {
+    fail Error.bad_block(index)
   }
 
   count = min(header.count - index * block_length, block_length)
@@ -414,6 +435,7 @@ fn read_report(edit input: Cursor, header: Header, index: Size) -> BlockReport f
   claim if succeeds {
     result.count == count
       and 0 <= result.size <= bytes.size
+      and version_has(header.version, bytes)
       and result.describes(bytes[..result.size], header.precision)
       and input.rest == bytes[result.size..]
   }
@@ -422,6 +444,7 @@ fn read_report(edit input: Cursor, header: Header, index: Size) -> BlockReport f
     every report: BlockReport {
       if report.count == count
           and end <= bytes.size
+          and version_has(header.version, bytes)
           and report.describes(bytes[..end], header.precision) {
         succeeds and result == report and input.rest == bytes[end..]
       }
@@ -443,11 +466,13 @@ pub spec fn has_stream(bytes: [u8], patterns: [u64], precision: Precision, start
   starts.size == patterns.size.ceil_div(block_length) + 1
     and has_header(bytes, precision, patterns.size, starts[0])
     and has_blocks(bytes, patterns, precision, starts)
+    and has_version(bytes, bytes[2], starts)
 }
 
 spec fn has_header(bytes: [u8], precision: Precision, count: Int, end: Int) -> Bool {
   4 < end <= bytes.size
-    and bytes[..3] == signature
+    and bytes[..2] == signature
+    and 1 <= bytes[2] <= 2
     and bytes[3] == precision.size()
     and bytes[4..end] == leb128.encoding(count)
 }
@@ -457,6 +482,18 @@ spec fn has_blocks(bytes: [u8], patterns: [u64], precision: Precision, starts: [
     0 <= starts[i] <= starts[i + 1] <= bytes.size
       and block.stores(bytes[starts[i]..starts[i + 1]], block_of(patterns, i), precision)
   }
+}
+
+// Whether this version of the format has each of the blocks.
+spec fn has_version(bytes: [u8], version: Int, starts: [Int]) -> Bool {
+  every i in 0..starts.size - 1 {
+    0 <= starts[i] <= bytes.size and version_has(version, bytes[starts[i]..])
+  }
+}
+
+// Whether this version has the block that the bytes start with. Version 1 has methods 0 to 2.
+spec fn version_has(version: Int, bytes: [u8]) -> Bool {
+  bytes.size > 0 and (version == 2 or bytes[0] < 3)
 }
 
 spec fn has_best_blocks(bytes: [u8], patterns: [u64], precision: Precision, starts: [Int]) -> Bool {
@@ -480,7 +517,13 @@ pub spec fn Report.describes(self, bytes: [u8], count: Size, starts: [Int]) -> B
 pub spec fn Report.describes_start(self, bytes: [u8], count: Size, starts: [Int]) -> Bool {
   starts.size == count.ceil_div(block_length) + 1
     and has_header(bytes, @precision, count, starts[0])
-    and has_reports(bytes, @blocks, Header { precision: @precision, count }, starts)
+    and has_reports(
+      bytes,
+      @blocks,
+      Header { version: bytes[2], precision: @precision, count },
+      starts,
+    )
+    and has_version(bytes, bytes[2], starts)
 }
 
 spec fn has_reports(bytes: [u8], blocks: [BlockReport], header: Header, starts: [Int]) -> Bool {
@@ -508,6 +551,7 @@ spec fn BlockReport.describes(self, bytes: [u8], precision: Precision) -> Bool {
       Int(bytes[1]) + bytes[2],
       4 + 2 * (1 << bytes[1]),
     )
+    :series(places) => (bytes[0] == 3 and places == i8.wrap(bytes[1]), Int(bytes[2]), 19)
   }
 
   codes_end = codes_start + (@count * width + 7) / 8

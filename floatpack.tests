@@ -100,7 +100,8 @@ test "bytes that are cut short anywhere, or go on too long, are refused" {
 
 test "an impossible header is refused" {
   expect inspect("hello") fails :unknown_format
-  expect inspect(['F', 'P', 2, 8, 0]) fails :unknown_format
+  expect inspect(['F', 'P', 0, 8, 0]) fails :unknown_format
+  expect inspect(['F', 'P', 3, 8, 0]) fails :unknown_format
   expect inspect(['F', 'P', 1, 2, 0]) fails :unknown_format
   expect inspect(concat([['F', 'P', 1, 8], [u8(0xff); 10]])) fails :unknown_format
   expect inspect(['F', 'P', 1, 8, 1, 9]) fails :bad_block(0)

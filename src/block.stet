@@ -37,13 +37,14 @@ pub fn smallest(patterns: [u64], precision: Precision) -> Block {
   claim every call in encode.calls { call.result is some(tried) and result.size() <= tried.size() }
   claim is_best(result.method.number(), result.size(), patterns, precision)
 
-  var best = encode(patterns, precision, :raw)
+  var best = encode(patterns, precision, :raw, patterns)
   if decimal.search(patterns, precision, best.size()) is some(scale) {
-    best = smaller(best, encode(patterns, precision, :decimal(scale)))
+    best =
+      smaller(best, encode(patterns, precision, :decimal(scale), scale.codes(patterns, precision)))
   }
 
   if dictionary.search(patterns, precision, best.size()) is some(found) {
-    best = smaller(best, encode(patterns, precision, :dictionary(found)))
+    best = smaller(best, encode(patterns, precision, :dictionary(found), found.codes(patterns)))
   }
 
   best
@@ -60,12 +61,13 @@ pub spec fn is_best(method_number: Int, size: Int, patterns: [u64], precision: P
 
   by_raw = 3 + patterns.size * precision.size()
   by_decimal = match decimal.search(patterns, precision, by_raw) {
-    some(scale) => encode(patterns, precision, :decimal(scale)).size()
+    some(scale) =>
+      encode(patterns, precision, :decimal(scale), scale.codes(patterns, precision)).size()
     none => by_raw
   }
 
   by_dictionary = match dictionary.search(patterns, precision, min(by_raw, by_decimal)) {
-    some(found) => encode(patterns, precision, :dictionary(found)).size()
+    some(found) => encode(patterns, precision, :dictionary(found), found.codes(patterns)).size()
     none => by_raw
   }
 
@@ -78,10 +80,16 @@ fn smaller(take first: Block, take second: Block) -> Block {
 }
 
 // A method only proposes codes. Each is then decoded, just as a reader will decode it.
-fn encode(patterns: [u64], precision: Precision, take method: Method) -> Block {
+fn encode(
+  patterns: [u64],
+  precision: Precision,
+  take method: Method,
+  take codes: List<u64>,
+) -> Block {
   require patterns.size <= block_length
   proved require packing.all_fit(patterns, precision.width())
   proved require method.suits(precision)
+  proved require codes.size == patterns.size and method.can_decode(codes, precision)
 
   claim result.holds(patterns)
   claim result.codes.size == patterns.size and result.precision == precision
@@ -92,9 +100,8 @@ fn encode(patterns: [u64], precision: Precision, take method: Method) -> Block {
     method.patterns(result.codes, precision).get(exception.position) != exception.pattern
   }
 
-  claim if method is :raw { result.exceptions.is_empty() }
+  claim if method is :raw and old codes == patterns { result.exceptions.is_empty() }
 
-  codes = method.codes(patterns, precision)
   decoded = method.patterns(codes, precision)
   var exceptions = List<Exception>()
   for position, pattern in patterns {
@@ -215,7 +222,7 @@ pub fn read(edit input: Cursor, count: Count, precision: Precision) -> Block {
   if not packing.is_padded(packed, count, width) { fail Impossible {} }
   codes = packing.unpack(packed, count, width)
 
-  // Only damage gives a decimal a 16th digit, and its float would be one that was never stored.
+  // Only damage gives an integer a 16th digit, and its float would be one that was never stored.
   if not method.allows(codes, precision) { fail Impossible {} }
   exceptions = exception_list.read(edit input, count, precision)
   Block { precision, method, codes, exceptions }

@@ -14,7 +14,7 @@ import ./packing
 const max_places = 22
 
 // An F64 keeps any decimal of 15 digits, but not every one of 16.
-const max_digits = 999_999_999_999_999
+pub const max_digits = 999_999_999_999_999
 
 // This many bits hold the difference between any two Digits.
 const max_width = 51
@@ -24,7 +24,7 @@ pub const parameter_size: u8 = 10
 // With -3 places, the digits count thousands.
 pub type Places = Int where -max_places <= it <= max_places
 
-type Digits = Int where -max_digits <= it <= max_digits
+pub type Digits = Int where -max_digits <= it <= max_digits
 type Width = Int where 0 <= it <= max_width
 
 // A code is how far a value's digits are above `base`.
@@ -266,14 +266,14 @@ const powers_of_ten: [F64; max_places + 1] = [
 ]
 
 // A value is its digits times `multiplier` over `divisor`. One of those is 1, so it's rounded once.
-type Power { multiplier: F64, divisor: F64, reciprocal: F64 }
+pub type Power { multiplier: F64, divisor: F64, reciprocal: F64 }
 
-fn Power.new(places: Places) -> Power {
+pub fn Power.new(places: Places) -> Power {
   (multiplier, divisor) = (powers_of_ten[max(-places, 0)], powers_of_ten[max(places, 0)])
   Power { multiplier, divisor, reciprocal: divisor / multiplier }
 }
 
-inline fn Power.value(self, digits: F64) -> F64 { digits * @multiplier / @divisor }
+pub inline fn Power.value(self, digits: F64) -> F64 { digits * @multiplier / @divisor }
 
 // The result only means anything if it's short.
 inline fn Power.nearest_digits(self, value: F64) -> F64 { (value * @reciprocal + bias) - bias }
@@ -286,4 +286,4 @@ inline fn is_short(digits: F64) -> Bool { digits.abs() <= F64(max_digits) }
 const bias = F64((1 << 52) + (1 << 50))
 
 inline fn to_int(digits: F64) -> Int { Int.wrap((digits + bias).bits() -% bias.bits()) }
-inline fn to_float(digits: Int) -> F64 { F64.from_bits(bias.bits() +% u64.wrap(digits)) - bias }
+pub inline fn to_float(digits: Int) -> F64 { F64.from_bits(bias.bits() +% u64.wrap(digits)) - bias }

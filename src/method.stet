@@ -8,30 +8,26 @@ import ./dictionary { Dictionary }
 import ./float { Precision }
 import ./layout { Impossible }
 import ./packing { Width }
+import ./series { Series }
 
-pub type Method = raw | decimal(Scale) | dictionary(Dictionary)
-
-// Proposes a code for each float. It's for the caller to check that they give the floats back.
-pub fn Method.codes(self, patterns: [u64], precision: Precision) -> List<u64> {
-  match self {
-    :raw => patterns
-    :decimal(scale) => scale.codes(patterns, precision)
-    :dictionary(entries) => entries.codes(patterns)
-  }
-}
+pub type Method = raw | decimal(Scale) | dictionary(Dictionary) | series(Series)
 
 pub fn Method.patterns(self, codes: [u64], precision: Precision) -> List<u64> {
   match self {
     :raw => codes
     :decimal(scale) => scale.patterns(codes, precision)
     :dictionary(entries) => entries.patterns(codes)
+    :series(steps) => steps.patterns(codes, precision)
   }
 }
 
 // Whether each of these codes stands for a float.
 pub spec fn Method.can_decode(self, codes: [u64], precision: Precision) -> Bool {
-  packing.all_fit(codes, @width(precision))
-    and if self is :decimal(scale) { scale.gives_short_digits(codes) } else { true }
+  packing.all_fit(codes, @width(precision)) and match self {
+    :raw | :dictionary(_) => true
+    :decimal(scale) => scale.gives_short_digits(codes)
+    :series(steps) => steps.gives_short_digits(codes)
+  }
 }
 
 pub fn Method.allows(self, codes: [u64], precision: Precision) -> Bool {
@@ -42,6 +38,7 @@ pub fn Method.allows(self, codes: [u64], precision: Precision) -> Bool {
   match self {
     :raw | :dictionary(_) => true
     :decimal(scale) => scale.allows(codes)
+    :series(steps) => steps.allows(codes)
   }
 }
 
@@ -50,6 +47,7 @@ pub fn Method.width(self, precision: Precision) -> Width {
     :raw => precision.width()
     :decimal(scale) => scale.width
     :dictionary(entries) => entries.width()
+    :series(steps) => steps.width
   }
 }
 
@@ -58,6 +56,7 @@ pub fn Method.parameter_size(self) -> u8 {
     :raw => 0
     :decimal(_) => decimal.parameter_size
     :dictionary(entries) => entries.parameter_size()
+    :series(_) => series.parameter_size
   }
 }
 
@@ -71,6 +70,7 @@ pub spec fn Method.number(self) -> Int {
     :raw => 0
     :decimal(_) => 1
     :dictionary(_) => 2
+    :series(_) => 3
   }
 }
 
@@ -79,6 +79,7 @@ pub spec fn Method.is_written_as(self, bytes: [u8]) -> Bool {
     :raw => true
     :decimal(scale) => scale.is_written_as(bytes[1..])
     :dictionary(entries) => entries.is_written_as(bytes[1..])
+    :series(steps) => steps.is_written_as(bytes[1..])
   }
 }
 
@@ -94,6 +95,10 @@ pub fn Method.write(self, edit out: List<u8>) {
     :dictionary(entries) => {
       out.push(2)
       entries.write(edit out)
+    }
+    :series(steps) => {
+      out.push(3)
+      steps.write(edit out)
     }
   }
 }
@@ -119,6 +124,7 @@ pub fn read(edit input: Cursor, precision: Precision) -> Method {
     0 => :raw
     1 => :decimal(decimal.read(edit input))
     2 => :dictionary(dictionary.read(edit input, precision))
+    3 => :series(series.read(edit input))
     else => fail Impossible {}
   }
 }

@@ -113,8 +113,8 @@ fn draw(edit rng: Rng, low: Int, high: Int) -> Int {
 }
 
 // Appends a method's number and parameters, and returns the width of its codes.
-fn draw_method(edit rng: Rng, float_width: Int, edit out: List<u8>) -> Int {
-  method = draw(edit rng, 0, 2)
+fn draw_method(edit rng: Rng, float_width: Int, version: Int, edit out: List<u8>) -> Int {
+  method = draw(edit rng, 0, if version == 1 { 2 } else { 3 })
   out.push(u8.wrap(method))
   match method {
     1 => {
@@ -134,15 +134,22 @@ fn draw_method(edit rng: Rng, float_width: Int, edit out: List<u8>) -> Int {
 
       index_width + suffix_width
     }
+    3 => {
+      (width, most) = (draw(edit rng, 0, 52), 10.pow(1 + rng.below(15)) - 1)
+      out.extend([u8.wrap(draw(edit rng, -22, 22)), u8.wrap(width)])
+      out.put_le64(u64.wrap(draw(edit rng, -most, most)))
+      out.put_le64(u64.wrap(draw(edit rng, -2 * most, 2 * most)))
+      width
+    }
     else => float_width
   }
 }
 
 // Returns one block of drawn fields, which mostly keeps the rules, though no search would make it.
-fn draw_stream(edit rng: Rng) -> List<u8> {
+fn draw_stream(edit rng: Rng, version: Int) -> List<u8> {
   (float_width, count) = (32 << rng.below(2), 1 + rng.below(20))
-  var out: List<u8> = ['F', 'P', 1, u8(float_width / 8), u8(count)]
-  bit_count = count * max(draw_method(edit rng, float_width, edit out), 0)
+  var out: List<u8> = ['F', 'P', u8(version), u8(float_width / 8), u8(count)]
+  bit_count = count * max(draw_method(edit rng, float_width, version, edit out), 0)
   for _ in 0..bit_count / 8 { out.push(u8.wrap(rng.next())) }
   if bit_count % 8 != 0 {
     out.push(u8.wrap(draw(edit rng, 0, (1 << (bit_count % 8)) - 1)))
@@ -159,7 +166,12 @@ fn draw_stream(edit rng: Rng) -> List<u8> {
 }
 
 test "both readers agree on blocks of drawn fields" (seed: u16) {
-  var rng = random.new(seed), read_count = 0
-  for _ in 0..200 { read_count += Int(readers_agree(draw_stream(edit rng))) }
-  expect 50 < read_count < 180  // Both verdicts are common.
+  for version in [1, 2] {
+    var rng = random.new(seed), read_count = 0
+    for _ in 0..200 {
+      read_count += Int(readers_agree(draw_stream(edit rng, version)))
+    }
+
+    expect 50 < read_count < 180  // Both verdicts are common.
+  }
 }

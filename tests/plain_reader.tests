@@ -35,14 +35,16 @@ fn Bits.byte(edit self) -> Int { Int(@next(8)) }
 
 fn read_all(bytes: [u8]) -> Contents {
   var input = Bits { bytes }
-  for expected in [Int('F'), Int('P'), 1] { insist(input.byte() == expected) }
+  for expected in [Int('F'), Int('P')] { insist(input.byte() == expected) }
+  version = input.byte()
+  insist(version == 1 or version == 2)
   float_width = 8 * input.byte()
   insist(float_width == 32 or float_width == 64)
 
   count = read_count(edit input)
   var patterns = List<u64>(), blocks = List<BlockReport>()
   while patterns.size < count {
-    (floats, block) = read_block(edit input, min(count - patterns.size, 1024), float_width)
+    (floats, block) = read_block(edit input, min(count - patterns.size, 1024), float_width, version)
     patterns.extend(floats)
     blocks.push(block)
   }
@@ -71,7 +73,12 @@ fn read_count(edit input: Bits) -> Int {
 // What a block's method makes of its codes.
 data Decoded { method: Method, width: Int, patterns: List<u64> }
 
-fn read_block(edit input: Bits, count: Size, float_width: Int) -> (List<u64>, BlockReport) {
+fn read_block(
+  edit input: Bits,
+  count: Size,
+  float_width: Int,
+  version: Int,
+) -> (List<u64>, BlockReport) {
   start = input.position
   var decoded = match input.byte() {
     0 => Decoded {
@@ -81,6 +88,7 @@ fn read_block(edit input: Bits, count: Size, float_width: Int) -> (List<u64>, Bl
     }
     1 => read_decimals(edit input, count, float_width)
     2 => read_dictionary(edit input, count, float_width)
+    3 if version == 2 => read_series(edit input, count, float_width)
     else => fail Refused {}
   }
 
@@ -114,6 +122,12 @@ fn read_codes(edit input: Bits, count: Size, width: Int) -> List<u64> {
 
 fn is_short(digits: Int) -> Bool { -1_000_000_000_000_000 < digits < 1_000_000_000_000_000 }
 
+fn float_for(digits: Int, places: Int, float_width: Int) -> u64 {
+  insist(is_short(digits))
+  nearest = F64.from_decimal(digits, -places)
+  if float_width == 32 { F32(nearest).bits() } else { nearest.bits() }
+}
+
 fn read_decimals(edit input: Bits, count: Size, float_width: Int) -> Decoded {
   places = Int(i8.wrap(input.byte()))
   width = input.byte()
@@ -122,10 +136,7 @@ fn read_decimals(edit input: Bits, count: Size, float_width: Int) -> Decoded {
 
   var patterns = List<u64>()
   for code in read_codes(edit input, count, width) {
-    digits = base + Int(code)
-    insist(is_short(digits))
-    nearest = F64.from_decimal(digits, -places)
-    patterns.push(if float_width == 32 { F32(nearest).bits() } else { nearest.bits() })
+    patterns.push(float_for(base + Int(code), places, float_width))
   }
 
   Decoded { method: :decimal(places), width, patterns }
@@ -149,4 +160,21 @@ fn read_dictionary(edit input: Bits, count: Size, float_width: Int) -> Decoded {
   })
 
   Decoded { method: :dictionary(prefix_width), width, patterns }
+}
+
+fn read_series(edit input: Bits, count: Size, float_width: Int) -> Decoded {
+  places = Int(i8.wrap(input.byte()))
+  width = input.byte()
+  base = Int.wrap(input.next(64))
+  least_step = Int.wrap(input.next(64))
+  insist(-22 <= places <= 22 and width <= 52 and is_short(base))
+  insist(-1_999_999_999_999_998 <= least_step <= 1_999_999_999_999_998)
+
+  var patterns = List<u64>(), digits = base
+  for at, code in read_codes(edit input, count, width) {
+    digits += Int(code) + if at == 0 { 0 } else { least_step }
+    patterns.push(float_for(digits, places, float_width))
+  }
+
+  Decoded { method: :series(places), width, patterns }
 }

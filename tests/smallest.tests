@@ -54,7 +54,7 @@ fn dictionary_size(patterns: [u64], float_width: Int, prefix_width: Int, zeros: 
 }
 
 // In the order that wins a tie.
-type Kind = raw | decimal | dictionary
+type Kind = raw | decimal | dictionary | series
 
 // Returns the least that each kind of block can take.
 fn least_sizes(patterns: [u64], float_width: Int) -> [Int; 3] {
@@ -75,7 +75,7 @@ fn least_sizes(patterns: [u64], float_width: Int) -> [Int; 3] {
 fn winner(patterns: [u64], float_width: Int) -> (Kind, Int) {
   sizes = least_sizes(patterns, float_width)
   var best = Kind.raw
-  for kind in Kind.all {
+  for kind in Kind.all[..sizes.size] {
     if sizes[Int(kind)] < sizes[Int(best)] { best = kind }
   }
 
@@ -87,6 +87,7 @@ fn kind_of(method: floatpack.Method) -> Kind {
     :raw => :raw
     :decimal(_) => :decimal
     :dictionary(_) => :dictionary
+    :series(_) => :series
   }
 }
 

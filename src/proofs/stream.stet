@@ -23,7 +23,7 @@ proof fn next_report(bytes: [u8], header: Header, index: Size, rest: [u8]) {
     every count: Size {
       every starts: List<Int> {
         if report.describes_start(bytes, count, starts)
-            and header == Header { precision: report.precision, count }
+            and header == Header { version: bytes[2], precision: report.precision, count }
             and index + 1 < starts.size
             and rest == bytes[starts[index]..] {
           end = starts[index + 1] - starts[index]
