@@ -104,6 +104,12 @@ pub fn compress<T: Value>(values: [T]) -> Compressed {
       and has_best_blocks(result.bytes, patterns_of(values), T.precision, starts)
   }
 
+  // The bytes are version 1 unless that lacks one of their blocks.
+  claim any starts: List<Int> {
+    is_stream(result.bytes, patterns_of(values), T.precision, starts)
+      and (result.bytes[2] == 1) == has_version(result.bytes, 1, starts)
+  }
+
   // Each block's report says what's in that block's bytes.
   claim any starts: List<Int> { result.report.describes(result.bytes, values.size, starts) }
 
@@ -115,8 +121,8 @@ pub fn compress<T: Value>(values: [T]) -> Compressed {
   claim result.report.blocks.sum(each => each.count) == values.size
   claim 0 < result.bytes.size - result.report.blocks.sum(each => each.size) <= 14
 
-  var bytes: List<u8> = signature, blocks = List<BlockReport>()
-  bytes.extend([1, u8(T.precision.size())])
+  var bytes: List<u8> = signature, blocks = List<BlockReport>(), version: Version = 1
+  bytes.extend([version, u8(T.precision.size())])
   leb128.put(edit bytes, u64(values.size))
 
   spec header_size = bytes.size
@@ -139,11 +145,14 @@ pub fn compress<T: Value>(values: [T]) -> Compressed {
     start = index * block_length
     patterns = values[start..min(start + block_length, values.size)].map(value => value.pattern())
     chosen = block.smallest(patterns, T.precision)
+    version = max(version, version_for(chosen.method.number()))
     chosen.write(edit bytes)
     blocks.push(describe(chosen))
     spec starts = starts + [bytes.size]
   }
 
+  // Only bytes that need a later version are kept from the releases before it.
+  bytes[2] = version
   Compressed { bytes, report: Report { precision: T.precision, blocks } }
 }
 

@@ -4,13 +4,14 @@
 must not panic
 
 import cursor { Cursor }
-import ./decimal
+import ./decimal { Places }
 import ./dictionary
 import ./exception_list { Exception }
 import ./float { Precision }
 import ./layout { Count, Impossible, Shape, block_length }
 import ./method as methods { Method }
 import ./packing
+import ./series
 
 pub type Block {
   precision: Precision,
@@ -47,6 +48,10 @@ pub fn smallest(patterns: [u64], precision: Precision) -> Block {
     best = smaller(best, encode(patterns, precision, :dictionary(found), found.codes(patterns)))
   }
 
+  if series.search(patterns, precision, best.size()) is some(places) {
+    best = smaller(best, encode_series(patterns, precision, places))
+  }
+
   best
 }
 
@@ -71,12 +76,26 @@ pub spec fn is_best(method_number: Int, size: Int, patterns: [u64], precision: P
     none => by_raw
   }
 
-  size == min(by_raw, min(by_decimal, by_dictionary))
-    and method_number == if size == by_raw { 0 } else if size == by_decimal { 1 } else { 2 }
+  by_older = min(by_raw, min(by_decimal, by_dictionary))
+  by_series = match series.search(patterns, precision, by_older) {
+    some(places) => encode_series(patterns, precision, places).size()
+    none => by_raw
+  }
+
+  size == min(by_older, by_series)
+    and [by_raw, by_decimal, by_dictionary, by_series].find(size) == method_number
 }
 
 fn smaller(take first: Block, take second: Block) -> Block {
   if second.size() < first.size() { second } else { first }
+}
+
+fn encode_series(patterns: [u64], precision: Precision, places: Places) -> Block {
+  require patterns.size <= block_length
+  proved require packing.all_fit(patterns, precision.width())
+
+  (steps, codes) = series.propose(patterns, precision, places)
+  encode(patterns, precision, :series(steps), codes)
 }
 
 // A method only proposes codes. Each is then decoded, just as a reader will decode it.

@@ -11,7 +11,7 @@ import ./layout { Count, Impossible, Shape, block_length }
 import ./packing
 
 // 10^22 is the largest power of ten that an F64 holds exactly.
-const max_places = 22
+pub const max_places = 22
 
 // An F64 keeps any decimal of 15 digits, but not every one of 16.
 pub const max_digits = 999_999_999_999_999
@@ -62,7 +62,7 @@ pub fn search(patterns: [u64], precision: Precision, limit: Int) -> Scale? {
 
 // Returns the floats, with a NaN for each that no digits can give: -0.0 and those that aren't
 // finite. The search can then compare floats, which is faster than comparing their bits.
-simd fn search_values(patterns: [u64], precision: Precision) -> List<F64> {
+pub simd fn search_values(patterns: [u64], precision: Precision) -> List<F64> {
   negative_zero = precision.pattern(-0.0)
   patterns.map(pattern => {
     value = precision.value(pattern)
@@ -71,7 +71,7 @@ simd fn search_values(patterns: [u64], precision: Precision) -> List<F64> {
 }
 
 // Returns the median of the places that a few of the floats need.
-fn guess_places(values: [F64], precision: Precision) -> Places {
+pub fn guess_places(values: [F64], precision: Precision) -> Places {
   var guesses = List<Places>()
   for at in 0..values.size by values.size / 5 + 1 {
     if values[at].abs() > 0.0 { guesses.push(places_needed(values[at], precision)) }
@@ -154,7 +154,7 @@ inline fn Tally.plus_each(self, values: [F64], precision: Precision, power: Powe
   var lowest = limit, highest = -limit, exact = 0, short = 0, too_long = 0
   for value in values {
     digits = power.nearest_digits(value)
-    is_exact = is_short(digits) & (precision.round(power.value(digits)) == value)
+    is_exact = power.gives(digits, value, precision)
     lowest = min(lowest, if is_exact { digits } else { limit })
     highest = max(highest, if is_exact { digits } else { -limit })
     exact += Int(is_exact)
@@ -276,14 +276,19 @@ pub fn Power.new(places: Places) -> Power {
 pub inline fn Power.value(self, digits: F64) -> F64 { digits * @multiplier / @divisor }
 
 // The result only means anything if it's short.
-inline fn Power.nearest_digits(self, value: F64) -> F64 { (value * @reciprocal + bias) - bias }
+pub inline fn Power.nearest_digits(self, value: F64) -> F64 { (value * @reciprocal + bias) - bias }
 
-inline fn is_short(digits: F64) -> Bool { digits.abs() <= F64(max_digits) }
+// Whether these digits are short, and give this float back.
+pub inline fn Power.gives(self, digits: F64, value: F64, precision: Precision) -> Bool {
+  is_short(digits) & (precision.round(@value(digits)) == value)
+}
+
+pub inline fn is_short(digits: F64) -> Bool { digits.abs() <= F64(max_digits) }
 
 // From 2^52 to 2^53 the F64s are just the integers, and their bit patterns count up with them. So
 // adding this rounds a number, and converts it without the instructions that AVX2 lacks. It works
 // from -2^50 to 3 * 2^50, which covers any base plus any code.
 const bias = F64((1 << 52) + (1 << 50))
 
-inline fn to_int(digits: F64) -> Int { Int.wrap((digits + bias).bits() -% bias.bits()) }
+pub inline fn to_int(digits: F64) -> Int { Int.wrap((digits + bias).bits() -% bias.bits()) }
 pub inline fn to_float(digits: Int) -> F64 { F64.from_bits(bias.bits() +% u64.wrap(digits)) - bias }

@@ -65,7 +65,7 @@ pub spec fn Method.suits(self, precision: Precision) -> Bool {
   if self is :dictionary(entries) { entries.suits(precision) } else { true }
 }
 
-pub spec fn Method.number(self) -> Int {
+pub fn Method.number(self) -> u8 {
   match self {
     :raw => 0
     :decimal(_) => 1

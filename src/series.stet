@@ -4,9 +4,9 @@
 must not panic
 
 import cursor { Cursor }
-import ./decimal { Digits, Places, Power, max_digits, to_float }
+import ./decimal { Digits, Places, Power, is_short, max_digits, max_places, to_float, to_int }
 import ./float { Precision }
-import ./layout { Impossible }
+import ./layout { Count, Impossible, Shape, block_length }
 import ./packing
 
 // From the lowest Digits to the highest.
@@ -23,6 +23,204 @@ type Width = Int where 0 <= it <= max_width
 // A code is how far a step is above `least_step`. The first float has no step, so its code is how
 // far its digits are above `base`.
 pub data Series { places: Places, base: Digits, least_step: Step, width: Width }
+
+// Returns the places that give the smallest block, if that's under `limit` bytes. The fewest win a
+// tie. Like the decimal search, it works outward from a guess.
+pub fn search(patterns: [u64], precision: Precision, limit: Int) -> Places? {
+  require patterns.size <= block_length
+
+  claim never panics
+  claim terminates
+
+  values = decimal.search_values(patterns, precision)
+  start = decimal.guess_places(values, precision)
+  var best = Best { places: none, size: limit }
+  for places in start..=max_places {
+    tally = best.consider(values, precision, places)
+
+    // More places can only help a float whose digits were short.
+    if best.rules_out(tally.seen - tally.short, precision, places) { break }
+  }
+
+  for places in reverse -max_places..start {
+    tally = best.consider(values, precision, places)
+
+    // Fewer places can only help a float whose digits were too long.
+    if best.rules_out(tally.seen - tally.exact - tally.too_long, precision, places) { break }
+  }
+
+  best.places
+}
+
+type Best { places: Places?, size: Int }
+
+fn Best.loses_to(self, size: Int, places: Places) -> Bool {
+  size < @size or (size == @size and @places is some(best) and places < best)
+}
+
+// Whether this many exceptions are enough to lose.
+fn Best.rules_out(self, exception_count: Count, precision: Precision, places: Places) -> Bool {
+  least = Shape { precision, count: 0, parameter_size, width: 0, exception_count }
+  not @loses_to(least.size(), places)
+}
+
+// How many floats are tried between looks at whether some places can still win. Most lose at once,
+// so the first look comes sooner.
+const stride = 64
+const first_stride = 16
+
+// Tries a number of places, and returns a tally of the floats that it took to decide.
+fn Best.consider(edit self, values: [F64], precision: Precision, places: Places) -> Tally {
+  require values.size <= block_length
+
+  power = Power.new(places)
+  var tally = Tally {}
+  while tally.seen < values.size {
+    decreases values.size - tally.seen
+
+    end = min(tally.seen + if tally.seen == 0 { first_stride } else { stride }, values.size)
+    tally = tally.plus(values[tally.seen..end], precision, power)
+    if not @loses_to(tally.block_size(values.size, precision), places) { return tally }
+  }
+
+  if tally.exact > 0 {
+    self = Best { places, size: tally.block_size(values.size, precision) }
+  }
+
+  tally
+}
+
+// What became of some floats at one number of places.
+type Tally {
+  seen: Count = 0,
+  short: Count = 0,         // Those with few enough digits.
+  too_long: Count = 0,      // The others, apart from the NaNs.
+  exact: Count = 0,         // Those whose digits gave them back.
+  latest: F64 = F64.nan(),  // The digits of the last exact one, if there's been one.
+  least_step: Step = max_step,
+  greatest_step: Step = -max_step,
+} where exact <= short and short + too_long <= seen
+
+simd fn Tally.plus(self, values: [F64], precision: Precision, power: Power) -> Tally {
+  require values.size <= stride, @seen + values.size <= block_length
+
+  claim result.seen == @seen + values.size
+
+  // Each precision gets a loop of its own, so that neither tests it for every float.
+  match precision {
+    :single => @plus_each(values, :single, power)
+    :double => @plus_each(values, :double, power)
+  }
+}
+
+inline fn Tally.plus_each(self, values: [F64], precision: Precision, power: Power) -> Tally {
+  require values.size <= stride, @seen + values.size <= block_length
+
+  // The digits that came before these floats, and then each one's own, or a NaN if it has none.
+  var row = [@latest; stride + 1], exact = 0, short = 0, too_long = 0
+  for at, value in values {
+    digits = power.nearest_digits(value)
+    is_exact = power.gives(digits, value, precision)
+    row[at + 1] = if is_exact { digits } else { F64.nan() }
+    exact += Int(is_exact)
+    short += Int(is_short(digits))
+    too_long += Int(digits.abs() > F64(max_digits))
+  }
+
+  // This loop can't be vectorized, so it's skipped where it would change no step.
+  var latest = row[values.size]
+  if exact < values.size {
+    latest = @latest
+    if exact > 0 {
+      for at in 1..values.size + 1 {
+        latest = if row[at].is_nan() { latest } else { row[at] }
+        row[at] = latest
+      }
+    }
+  }
+
+  limit = F64(max_step)
+  var least = limit, greatest = -limit
+  for at in 0..values.size {
+    step = row[at + 1] - row[at]
+    least = min(least, if step.abs() <= limit { step } else { limit })
+    greatest = max(greatest, if step.abs() <= limit { step } else { -limit })
+  }
+
+  // An exception counts as a step of zero.
+  if exact < values.size { (least, greatest) = (min(least, 0.0), max(greatest, 0.0)) }
+
+  Tally {
+    seen: @seen + values.size,
+    short: @short + short,
+    too_long: @too_long + too_long,
+    exact: @exact + exact,
+    latest,
+    least_step: min(@least_step, Int(least)),
+    greatest_step: max(@greatest_step, Int(greatest)),
+  }
+}
+
+// Returns the size of a block of `count` floats, if those still to come cost nothing more.
+fn Tally.block_size(self, count: Count, precision: Precision) -> Int {
+  width = max(@greatest_step - @least_step, 0).bit_width()
+  Shape { precision, count, parameter_size, width, exception_count: @seen - @exact }.size()
+}
+
+// Proposes the narrowest series with these places, and a code for each float. It's for the caller
+// to check that they give the floats back.
+pub fn propose(patterns: [u64], precision: Precision, places: Places) -> (Series, List<u64>) {
+  claim result.1.size == patterns.size and packing.all_fit(result.1, result.0.width)
+  claim result.0.gives_short_digits(result.1)
+
+  through(carried(exact_digits(patterns, precision, places)), places)
+}
+
+// Stands for a float that doesn't convert.
+const no_digits = Int.max_value()
+
+simd fn exact_digits(patterns: [u64], precision: Precision, places: Places) -> List<Int> {
+  claim result.size == patterns.size
+
+  power = Power.new(places)
+  decimal.search_values(patterns, precision).map(value => {
+    digits = power.nearest_digits(value)
+    if power.gives(digits, value, precision) { to_int(digits) } else { no_digits }
+  })
+}
+
+// Gives each float that has no digits the ones before it, or else the first that there are.
+fn carried(take all: List<Int>) -> List<Int> {
+  claim result.size == (old all).size and every digits in result { digits.abs() <= max_digits }
+
+  var latest = all.first_where(digits => -max_digits <= digits <= max_digits) else 0
+  for edit digits in all {
+    if -max_digits <= digits <= max_digits { latest = digits }
+    digits = latest
+  }
+
+  all
+}
+
+// Returns the narrowest series that goes through these digits, and its codes.
+simd fn through(all: [Int], places: Places) -> (Series, List<u64>) {
+  proved require every digits in all { digits.abs() <= max_digits }
+
+  claim result.1.size == all.size and packing.all_fit(result.1, result.0.width)
+  claim every at, digits in all { result.0.reach(result.1[..at + 1]) == digits }
+
+  var least_step = max_step, greatest_step = -max_step
+  for at in 1..all.size {
+    least_step = min(least_step, all[at] - all[at - 1])
+    greatest_step = max(greatest_step, all[at] - all[at - 1])
+  }
+
+  var codes = List.filled(all.size, u64(0))
+  for at in 1..all.size { codes[at] = u64(all[at] - all[at - 1] - least_step) }
+
+  width = max(greatest_step - least_step, 0).bit_width()
+  (Series { places, base: all.first() else 0, least_step, width }, codes)
+}
 
 // Returns the digits that the last of these codes reaches.
 spec fn Series.reach(self, codes: [u64]) -> Int {

@@ -5,6 +5,7 @@ import random { Rng }
 
 pub type Source =
   | decimals(places: Places, digits: DigitCount)
+  | series(places: Places, digits: DigitCount, jitter: Jitter)
   | bell_curve(Places)
   | binary_fractions
   | few_bits(FractionWidth)
@@ -15,11 +16,17 @@ pub type Sources = List<Source> where 1 <= it.size <= 4
 pub type Places = Int where -24 <= it <= 24
 pub type DigitCount = Int where 1 <= it <= 17
 pub type FractionWidth = Int where 0 <= it <= 52
+pub type Jitter = Int where 0 <= it <= 8
 
-fn Source.draw(self, edit rng: Rng, float_width: Int) -> u64 {
+fn Source.draw(self, at: Size, edit rng: Rng, float_width: Int) -> u64 {
   value = match self {
     :decimals(places, digits) => {
       F64.from_decimal(rng.below(10.pow(digits)) - 10.pow(digits - 1), -places)
+    }
+    :series(places, digits, jitter) => {
+      // Half of these climb and half fall, and a long one can cross zero or gain a digit.
+      step = (if places % 2 == 0 { 1 } else { -1 }) * 5.pow(digits / 2)
+      F64.from_decimal(9 * 10.pow(digits - 1) + at * step + rng.below(1 << jitter), -places)
     }
     :bell_curve(places) => rng.normal() * F64.from_decimal(1, -places)
     :binary_fractions => F64(rng.below(4096)) / 256.0
@@ -33,10 +40,10 @@ fn Source.draw(self, edit rng: Rng, float_width: Int) -> u64 {
 
 // Each source is drawn about a third as often as the one before.
 pub fn mixture(sources: [Source], count: Size, float_width: Int, edit rng: Rng) -> List<u64> {
-  List.filled_by(count, _ => {
+  List.filled_by(count, at => {
     var choice = 0
     while choice + 1 < sources.size and rng.below(3) == 0 { choice += 1 }
-    sources[choice].draw(edit rng, float_width)
+    sources[choice].draw(at, edit rng, float_width)
   })
 }
 
@@ -50,4 +57,21 @@ pub fn compress(patterns: [u64], float_width: Int) -> floatpack.Compressed {
   } else {
     floatpack.compress(patterns)
   }
+}
+
+pub fn clock(count: Size) -> List<F64> {
+  List.filled_by(count, i => 1_798_761_600.0 + F64(i) / 4.0)
+}
+
+pub fn meter() -> List<F64> {
+  List.filled_by(1024, i => F64(4_812_345 + 200 * i + i * i % 7) / 1000.0)
+}
+
+// Expects the floats to come back, and their bytes to give the same report. Returns its blocks.
+pub fn round_trip<T: floatpack.Value>(values: [T]) -> List<floatpack.BlockReport> {
+  floatpack.Compressed { bytes, report } = floatpack.compress(values)
+  expect floatpack.decompress<T>(bytes).map(value => value.pattern())
+    == values.map(value => value.pattern())
+  expect floatpack.inspect(bytes) == report
+  report.blocks
 }

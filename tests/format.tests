@@ -30,6 +30,7 @@ test "FORMAT.md is enough to read several blocks of each method" {
   check_written([:bell_curve(0)], 2100, 4)
   check_written([:binary_fractions, :binary_fractions, :binary_fractions, :noise], 2100, 5)
   check_written([:noise], 16_384, 6)
+  check_written([:series(3, 5, 2)], 2100, 7)
 }
 
 // Returns the bytes after a header whose count takes one byte or two.

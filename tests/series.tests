@@ -1,4 +1,5 @@
-import floatpack { BlockReport, decompress, inspect }
+import floatpack { BlockReport, compress, decompress, inspect }
+import ./columns { clock, meter, round_trip }
 
 // 1 place, 2 bits, a base of 50 and a least step of -1. The codes are 1, 3, 1, 0 and 2, so the
 // integers are 51, 53, 53, 52 and 53. -0.0 is at position 2.
@@ -66,4 +67,85 @@ test "a step may span all the integers, and no more, even if it's never taken" {
   expect inspect(even_steps(1, 0, sign * 2 * most)) succeeds
   expect inspect(even_steps(1, 0, sign * (2 * most + 1))) fails :bad_block(0)
   expect inspect(even_steps(1, sign * (most + 1), 0)) fails :bad_block(0)
+}
+
+test "a series of F32s, written by hand" {
+  // 2 places, 3 bits, a base of 900,005 and a least step of -7. The exception at each end makes a
+  // step of zero, whose code is 7.
+  var values = List.filled_by(32, i => F32(F64(900_012 - 7 * i) / 100.0))
+  (values[0], values[31]) = (F32.infinity(), F32.nan())
+  expect compress(values).bytes == concat([
+    ['F', 'P', 2, 4, 32],
+    [3, 2, 3, 0xa5, 0xbb, 0x0d, 0, 0, 0, 0, 0, 0xf9, 0xff, 0xff, 0xff, 0xff, 0xff, 0xff, 0xff],
+    [0b00_111_000, 0, 0, 0, 0, 0, 0, 0, 0, 0, 0, 0b111_000_00],
+    [2, 0, 0, 0, 0, 0, 0x80, 0x7f, 31, 0, 0, 0, 0xc0, 0x7f],
+  ])
+}
+
+test "a clock takes no bits, and each block starts afresh" {
+  full = BlockReport {
+    method: :series(2),
+    count: 1024,
+    bits_per_value: 0,
+    exception_count: 0,
+    size: 21,
+  }
+
+  expect round_trip(clock(1024)) == [full]
+  expect round_trip(clock(2049)) == [
+    full,
+    full,
+    BlockReport { method: :raw, count: 1, bits_per_value: 64, exception_count: 0, size: 11 },
+  ]
+}
+
+test "a meter takes the bits that its steps vary by, in either direction" {
+  expected = BlockReport {
+    method: :series(3),
+    count: 1024,
+    bits_per_value: 3,
+    exception_count: 0,
+    size: 405,
+  }
+
+  expect round_trip(meter()) == [expected]
+  expect round_trip(meter().reversed()) == [expected]
+}
+
+test "a meter that was stored as decimals is still read, and reported as it was" {
+  // These are the bytes that version 1 wrote: 3 places, 18 bits and a base of 4,812,345.
+  var bytes: List<u8> = ['F', 'P', 1, 8, 0x80, 8, 1, 3, 18]
+  bytes.put_le64(4_812_345)
+  bytes.grow_by(1024 * 18 / 8 + 2, 0)
+  for bit in 0..1024 * 18 {
+    i = bit / 18
+    bytes[17 + bit / 8] |= u8(((200 * i + i * i % 7) >> (bit % 18)) & 1) << (bit % 8)
+  }
+
+  expect bytes.size == 2323 and decompress<F64>(bytes) == meter()
+  expect inspect(bytes).blocks.map(block => "{block}")
+    == ["1,024 floats in 2317 bytes: integers times 1e-3, 18 bits each, 0 exceptions"]
+}
+
+fn summary(values: [F64]) -> List<(floatpack.Method, Int, Int)> {
+  round_trip(values).map(each => (each.method, each.bits_per_value, Int(each.exception_count)))
+}
+
+test "among series the fewest places win, and they needn't be decimal's" {
+  expect summary(List.filled_by(1024, i => F64(7000 * i))) == [(:series(-3), 0, 0)]
+
+  // Decimal would count thousands, and list the 20 floats that need a place as exceptions.
+  values = List.filled_by(1024, i => F64(10_000 * i + Int(i % 50 == 49)) / 10.0)
+  expect summary(values) == [(:series(1), 2, 0)]
+}
+
+test "a series can run from the lowest integers to the highest" {
+  values = List.filled_by(60, i => F64(-most + i * (2 * most / 59)))
+  expect summary(values) == [(:series(0), 0, 0)]
+  expect summary(values.reversed()) == [(:series(0), 0, 0)]
+}
+
+test "a float of 16 digits is an exception, even where a step could reach it" {
+  values = List.filled_by(1024, i => F64(most - 1021 + i))
+  expect summary(values) == [(:series(0), 1, 2)]
 }

@@ -9,9 +9,10 @@ fn block_size(count: Int, parameters: Int, width: Int, exceptions: Int, float_wi
   1 + parameters + (count * width).ceil_div(8) + 2 + exceptions * (2 + float_width / 8)
 }
 
-fn decimal_size(patterns: [u64], float_width: Int, places: Int) -> Int {
+// Returns the integers of the floats that convert.
+fn integers(patterns: [u64], float_width: Int, places: Int) -> List<Int> {
   factor = F64.from_decimal(1, places)
-  kept = patterns.filter_map(pattern => {
+  patterns.filter_map(pattern => {
     value: F64 = if float_width == 32 {
       F32.from_bits(u32(pattern))
     } else {
@@ -26,9 +27,21 @@ fn decimal_size(patterns: [u64], float_width: Int, places: Int) -> Int {
       none
     }
   })
+}
 
-  width = ((kept.max() else 0) - (kept.min() else 0)).bit_width()
-  block_size(patterns.size, 10, width, patterns.size - kept.size, float_width)
+fn spread(numbers: [Int]) -> Int {
+  ((numbers.max() else 0) - (numbers.min() else 0)).bit_width()
+}
+
+fn decimal_size(count: Int, kept: [Int], float_width: Int) -> Int {
+  block_size(count, 10, spread(kept), count - kept.size, float_width)
+}
+
+fn series_size(count: Int, kept: [Int], float_width: Int) -> Int {
+  var steps = List<Int>()
+  for at in 1..kept.size { steps.push(kept[at] - kept[at - 1]) }
+  if kept.size < count { steps.push(0) }
+  block_size(count, 18, spread(steps), count - kept.size, float_width)
 }
 
 fn dictionary_size(patterns: [u64], float_width: Int, prefix_width: Int, zeros: Int) -> Int {
@@ -56,11 +69,14 @@ fn dictionary_size(patterns: [u64], float_width: Int, prefix_width: Int, zeros: 
 // In the order that wins a tie.
 type Kind = raw | decimal | dictionary | series
 
-// Returns the least that each kind of block can take.
-fn least_sizes(patterns: [u64], float_width: Int) -> [Int; 3] {
-  var decimal = Int.max_value(), dictionary = Int.max_value()
+// Returns the least that each kind of block can take, and the fewest places for such a series.
+fn least_sizes(patterns: [u64], float_width: Int) -> ([Int; 4], Int) {
+  var decimal = Int.max_value(), dictionary = Int.max_value(), series = (Int.max_value(), 0)
   for places in -22..=22 {
-    decimal = min(decimal, decimal_size(patterns, float_width, places))
+    kept = integers(patterns, float_width, places)
+    decimal = min(decimal, decimal_size(patterns.size, kept, float_width))
+    size = series_size(patterns.size, kept, float_width)
+    if size < series.0 { series = (size, places) }
   }
 
   for prefix_width in 1..=16 {
@@ -69,34 +85,48 @@ fn least_sizes(patterns: [u64], float_width: Int) -> [Int; 3] {
     }
   }
 
-  [block_size(patterns.size, 0, float_width, 0, float_width), decimal, dictionary]
+  raw = block_size(patterns.size, 0, float_width, 0, float_width)
+  ([raw, decimal, dictionary, series.0], series.1)
 }
 
-fn winner(patterns: [u64], float_width: Int) -> (Kind, Int) {
-  sizes = least_sizes(patterns, float_width)
-  var best = Kind.raw
-  for kind in Kind.all[..sizes.size] {
-    if sizes[Int(kind)] < sizes[Int(best)] { best = kind }
+// What the rules settle about a block. Only a series has a rule for which places win a tie.
+data Choice { kind: Kind, size: Int, series_places: Int? }
+
+fn winner(patterns: [u64], float_width: Int) -> Choice {
+  (sizes, places) = least_sizes(patterns, float_width)
+  var kind = Kind.raw
+  for next in Kind.all {
+    if sizes[Int(next)] < sizes[Int(kind)] { kind = next }
   }
 
-  (best, sizes[Int(best)])
+  Choice {
+    kind,
+    size: sizes[Int(kind)],
+    series_places: if kind is :series { places } else { none },
+  }
 }
 
-fn kind_of(method: floatpack.Method) -> Kind {
-  match method {
+fn choice_in(block: floatpack.BlockReport) -> Choice {
+  kind: Kind = match block.method {
     :raw => :raw
     :decimal(_) => :decimal
     :dictionary(_) => :dictionary
     :series(_) => :series
   }
+
+  series_places: Int? = if block.method is :series(places) { places } else { none }
+  Choice { kind, size: block.size, series_places }
 }
 
 fn check<T: floatpack.Value + Equal>(values: [T], patterns: [u64], float_width: Int) {
   compressed = floatpack.compress(values)
   expect floatpack.decompress<T>(compressed.bytes) == values
   expect floatpack.inspect(compressed.bytes) == compressed.report
-  expect compressed.report.blocks.map(block => (kind_of(block.method), block.size))
+  expect compressed.report.blocks.map(choice_in)
     == patterns.chunks(1024).map(block => winner(block, float_width))
+
+  is_new = compressed.report.blocks.any(block => block.method is :series(_))
+  expect compressed.bytes[2] == if is_new { 2 } else { 1 }
 }
 
 // Checks a block of each mixture, one after the other, in both precisions.
@@ -145,6 +175,8 @@ test "full blocks of everyday mixtures are the smallest there are" {
       [:constant(F64.nan()), prices],
       [:few_bits(23), :few_bits(23), :few_bits(23), :bell_curve(0)],
       [:noise],
+      [:series(3, 12, 2)],
+      [:series(1, 4, 0), :series(1, 4, 0), :series(1, 4, 0), :constant(F64.nan())],
     ],
     1024,
     1,
@@ -161,8 +193,8 @@ test "noise that ends in zeros is the smallest there is" {
 
 // Returns the least sizes by raw, decimal and dictionary, and the kind that the package chose.
 fn contest<T: floatpack.Value>(values: [T]) -> ([Int; 3], Kind) {
-  sizes = least_sizes(values.map(value => value.pattern()), T.precision.width())
-  (sizes, kind_of(floatpack.compress(values).report.blocks[0].method))
+  (sizes, _) = least_sizes(values.map(value => value.pattern()), T.precision.width())
+  ([sizes[0], sizes[1], sizes[2]], choice_in(floatpack.compress(values).report.blocks[0]).kind)
 }
 
 test "raw wins a tie with either method, and decimal wins a tie with a dictionary" {
@@ -186,4 +218,18 @@ test "a few small numbers take the method that the model does" (seed: u16) {
     check(values, values.map(value => value.bits()), 64)
     check(values.map(value => F32(value)), values.map(value => u64(F32(value).bits())), 32)
   }
+}
+
+// As these grow, a series goes from larger than decimal, to the same size, to smaller.
+test "a series only wins if it's smaller" {
+  var gaps = Set<Int>()
+  for count in 1..=24 {
+    values = List.filled_by(count, i => F64(100_001 + 13 * i) / 100.0)
+    patterns = values.map(value => value.bits())
+    check(values, patterns, 64)
+    (sizes, _) = least_sizes(patterns, 64)
+    gaps.add(sizes[Int(Kind.series)] - sizes[Int(Kind.decimal)])
+  }
+
+  expect gaps.has(1) and gaps.has(0) and gaps.has(-1)
 }
