@@ -11,7 +11,7 @@ part src/proofs/stream
 
 import cursor { Cursor }
 import leb128
-import ./src/block { Block }
+import ./src/body { Body }
 import ./src/decimal
 import ./src/float
 import ./src/layout { Impossible }
@@ -144,7 +144,7 @@ pub fn compress<T: Value>(values: [T]) -> Compressed {
 
     start = index * block_length
     patterns = values[start..min(start + block_length, values.size)].map(value => value.pattern())
-    chosen = block.smallest(patterns, T.precision)
+    chosen = body.smallest(patterns, T.precision)
     version = max(version, version_for(chosen.method.number()))
     chosen.write(edit bytes)
     blocks.push(describe(chosen))
@@ -311,7 +311,7 @@ fn append<T: Value>(edit values: List<T>, patterns: [u64]) fails Error {
   values.append(patterns.map(pattern => T.from_pattern(pattern)))
 }
 
-fn describe(stored: Block) -> BlockReport {
+fn describe(stored: Body) -> BlockReport {
   proved require stored.shape().count > 0
 
   claim result.count == stored.shape().count and result.size == stored.size()
@@ -390,7 +390,7 @@ fn read_count(edit input: Cursor) -> Size {
   count
 }
 
-fn read_block(edit input: Cursor, header: Header, index: Size) -> Block fails Error {
+fn read_block(edit input: Cursor, header: Header, index: Size) -> Body fails Error {
   proved require index < block_count(header.count)
 
   spec bytes = old input.rest
@@ -407,7 +407,7 @@ fn read_block(edit input: Cursor, header: Header, index: Size) -> Block fails Er
   claim every end: Size {
     if end <= bytes.size
         and version_has(header.version, bytes)
-        and block.is_valid(bytes[..end], length, header.precision) {
+        and body.is_valid(bytes[..end], length, header.precision) {
       succeeds and result.size() == end
     }
   }
@@ -417,7 +417,7 @@ fn read_block(edit input: Cursor, header: Header, index: Size) -> Block fails Er
       if patterns.size == length
           and end <= bytes.size
           and version_has(header.version, bytes)
-          and block.stores(bytes[..end], patterns, header.precision) {
+          and body.stores(bytes[..end], patterns, header.precision) {
         succeeds and result.holds(patterns) and input.rest == bytes[end..]
       }
     }
@@ -428,7 +428,7 @@ fn read_block(edit input: Cursor, header: Header, index: Size) -> Block fails Er
   }
 
   count = min(header.count - index * block_length, block_length)
-  block.read(edit input, count, header.precision) catch problem {
+  body.read(edit input, count, header.precision) catch problem {
     match problem {
       cursor.Error(_) => fail Error.truncated
       Impossible(_) => fail Error.bad_block(index)
@@ -489,7 +489,7 @@ spec fn has_header(bytes: [u8], precision: Precision, count: Int, end: Int) -> B
 spec fn has_blocks(bytes: [u8], patterns: [u64], precision: Precision, starts: [Int]) -> Bool {
   every i in 0..starts.size - 1 {
     0 <= starts[i] <= starts[i + 1] <= bytes.size
-      and block.stores(bytes[starts[i]..starts[i + 1]], block_of(patterns, i), precision)
+      and body.stores(bytes[starts[i]..starts[i + 1]], block_of(patterns, i), precision)
   }
 }
 
@@ -508,7 +508,7 @@ spec fn version_has(version: Int, bytes: [u8]) -> Bool {
 spec fn has_best_blocks(bytes: [u8], patterns: [u64], precision: Precision, starts: [Int]) -> Bool {
   every i in 0..starts.size - 1 {
     0 <= starts[i] < bytes.size
-      and block.is_best(
+      and body.is_best(
         bytes[starts[i]],
         starts[i + 1] - starts[i],
         block_of(patterns, i),
@@ -549,7 +549,7 @@ spec fn has_reports(bytes: [u8], blocks: [BlockReport], header: Header, starts: 
 spec fn BlockReport.describes(self, bytes: [u8], precision: Precision) -> Bool {
   opaque
 
-  if not block.is_valid(bytes, @count, precision) or bytes.size < 4 { return false }
+  if not body.is_valid(bytes, @count, precision) or bytes.size < 4 { return false }
 
   float_width = if precision is :single { 32 } else { 64 }
   (has_method, width, codes_start) = match @method {

@@ -1,4 +1,4 @@
-// One block of floats, and its bytes. Its method turns each float into a number of a fixed width,
+// The body of a block, and its bytes. Its method turns each float into a number of a fixed width,
 // which is that float's code. A float that its code doesn't give back is listed as an exception.
 
 must not panic
@@ -13,7 +13,7 @@ import ./method as methods { Method }
 import ./packing
 import ./series
 
-pub type Block {
+pub type Body {
   precision: Precision,
   pub readonly method: Method,
   codes: List<u64>,
@@ -25,8 +25,8 @@ pub type Block {
   claim @method.can_decode(@codes, @precision)
   claim exception_list.fits(@exceptions, @codes.size, @precision)
 
-// Returns the smallest block that holds these bit patterns. The earlier method wins a tie.
-pub fn smallest(patterns: [u64], precision: Precision) -> Block {
+// Returns the smallest body that holds these bit patterns. The earlier method wins a tie.
+pub fn smallest(patterns: [u64], precision: Precision) -> Body {
   require patterns.size <= block_length
   proved require packing.all_fit(patterns, precision.width())
 
@@ -34,7 +34,7 @@ pub fn smallest(patterns: [u64], precision: Precision) -> Block {
   claim result.shape().count == patterns.size and result.shape().precision == precision
   claim result.size() <= 3 + patterns.size * precision.size()
 
-  // It's no larger than any block that was made on the way.
+  // It's no larger than any body that was made on the way.
   claim every call in encode.calls { call.result is some(tried) and result.size() <= tried.size() }
   claim is_best(result.method.number(), result.size(), patterns, precision)
 
@@ -55,7 +55,7 @@ pub fn smallest(patterns: [u64], precision: Precision) -> Block {
   best
 }
 
-// Whether a block with this method number and size wins among those tried for these floats: raw,
+// Whether a body with this method number and size wins among those tried for these floats: raw,
 // and what each search finds when it's asked to beat the ones before it. The first wins a tie.
 pub spec fn is_best(method_number: Int, size: Int, patterns: [u64], precision: Precision) -> Bool {
   opaque
@@ -86,11 +86,11 @@ pub spec fn is_best(method_number: Int, size: Int, patterns: [u64], precision: P
     and [by_raw, by_decimal, by_dictionary, by_series].find(size) == method_number
 }
 
-fn smaller(take first: Block, take second: Block) -> Block {
+fn smaller(take first: Body, take second: Body) -> Body {
   if second.size() < first.size() { second } else { first }
 }
 
-fn encode_series(patterns: [u64], precision: Precision, places: Places) -> Block {
+fn encode_series(patterns: [u64], precision: Precision, places: Places) -> Body {
   require patterns.size <= block_length
   proved require packing.all_fit(patterns, precision.width())
 
@@ -104,7 +104,7 @@ fn encode(
   precision: Precision,
   take method: Method,
   take codes: List<u64>,
-) -> Block {
+) -> Body {
   require patterns.size <= block_length
   proved require packing.all_fit(patterns, precision.width())
   proved require method.suits(precision)
@@ -129,11 +129,11 @@ fn encode(
     }
   }
 
-  Block { precision, method, codes, exceptions }
+  Body { precision, method, codes, exceptions }
 }
 
 // Whether each float is either listed as an exception, or is what its code decodes to.
-pub spec fn Block.holds(self, patterns: [u64]) -> Bool {
+pub spec fn Body.holds(self, patterns: [u64]) -> Bool {
   opaque
 
   decoded = @method.patterns(@codes, @precision)
@@ -144,8 +144,8 @@ pub spec fn Block.holds(self, patterns: [u64]) -> Bool {
     }
 }
 
-// Returns the bit patterns that the block holds.
-pub fn Block.patterns(self) -> List<u64> {
+// Returns the bit patterns that the body holds.
+pub fn Body.patterns(self) -> List<u64> {
   claim @holds(result) and result.size == @codes.size
   claim every original: List<u64> {
     if @holds(original) { result == original }
@@ -157,7 +157,7 @@ pub fn Block.patterns(self) -> List<u64> {
   patterns
 }
 
-pub fn Block.shape(self) -> Shape {
+pub fn Body.shape(self) -> Shape {
   Shape {
     precision: @precision,
     count: @codes.size,
@@ -168,9 +168,9 @@ pub fn Block.shape(self) -> Shape {
 }
 
 // Returns the number of bytes that `write` appends.
-pub fn Block.size(self) -> Int { @shape().size() }
+pub fn Body.size(self) -> Int { @shape().size() }
 
-pub spec fn Block.is_written_as(self, bytes: [u8]) -> Bool {
+pub spec fn Body.is_written_as(self, bytes: [u8]) -> Bool {
   opaque
 
   width = @method.width(@precision)
@@ -183,28 +183,28 @@ pub spec fn Block.is_written_as(self, bytes: [u8]) -> Bool {
     and exception_list.is_written_as(@exceptions, @precision, bytes[end..])
 }
 
-// Whether these are the bytes of some block of this many floats.
+// Whether these are the bytes of some body of this many floats.
 pub spec fn is_valid(bytes: [u8], count: Int, precision: Precision) -> Bool {
   opaque
 
-  any block: Block {
-    block.precision == precision and block.codes.size == count and block.is_written_as(bytes)
+  any body: Body {
+    body.precision == precision and body.codes.size == count and body.is_written_as(bytes)
   }
 }
 
-// Whether these are the bytes of a block that holds these bit patterns.
+// Whether these are the bytes of a body that holds these bit patterns.
 pub spec fn stores(bytes: [u8], patterns: [u64], precision: Precision) -> Bool {
   opaque
 
-  any block: Block {
-    block.precision == precision
-      and block.codes.size == patterns.size
-      and block.holds(patterns)
-      and block.is_written_as(bytes)
+  any body: Body {
+    body.precision == precision
+      and body.codes.size == patterns.size
+      and body.holds(patterns)
+      and body.is_written_as(bytes)
   }
 }
 
-pub fn Block.write(self, edit out: List<u8>) {
+pub fn Body.write(self, edit out: List<u8>) {
   claim out.size == old out.size + @size()
   claim out.starts_with(old out) and @is_written_as(out[old out.size..])
 
@@ -213,7 +213,7 @@ pub fn Block.write(self, edit out: List<u8>) {
   exception_list.write(@exceptions, @precision, edit out)
 }
 
-pub fn read(edit input: Cursor, count: Count, precision: Precision) -> Block {
+pub fn read(edit input: Cursor, count: Count, precision: Precision) -> Body {
   spec bytes = old input.rest
   claim if succeeds {
     result.codes.size == count
@@ -223,7 +223,7 @@ pub fn read(edit input: Cursor, count: Count, precision: Precision) -> Block {
       and input.rest == bytes[result.size()..]
   }
 
-  claim every written: Block {
+  claim every written: Body {
     end = written.size()
     if written.codes.size == count
         and written.precision == precision
@@ -244,5 +244,5 @@ pub fn read(edit input: Cursor, count: Count, precision: Precision) -> Block {
   // Only damage gives an integer a 16th digit, and its float would be one that was never stored.
   if not method.allows(codes, precision) { fail Impossible {} }
   exceptions = exception_list.read(edit input, count, precision)
-  Block { precision, method, codes, exceptions }
+  Body { precision, method, codes, exceptions }
 }
