@@ -11,7 +11,8 @@ part src/proofs/stream
 
 import cursor { Cursor }
 import leb128
-import ./src/body { Body }
+import ./src/block { Block }
+import ./src/body
 import ./src/decimal
 import ./src/float
 import ./src/layout { Impossible }
@@ -39,12 +40,23 @@ pub data Compressed { bytes: List<u8>, report: Report }
 
 pub data Report { precision: Precision, blocks: List<BlockReport> }
 
+// The count and the size include the fillers. The method, bits and exceptions are the others'.
 pub data BlockReport {
   method: Method,
   count: Size,            // The number of floats.
   bits_per_value: Int,    // Not counting the header or the exceptions.
   exception_count: Size,  // The floats that the method couldn't hold, which are stored whole.
   size: Int,              // In bytes, with the block's header.
+  filler: Filler? = none,
+}
+
+// A bit pattern that a block stores once, and the number of floats that it stands for.
+pub data Filler { pattern: u64, precision: Precision, count: Size }
+
+Filler is Shown {
+  fn text(self) -> Text {
+    "filler {@precision.show(@pattern)} for {@count.with_noun("float", "floats")}"
+  }
 }
 
 pub type Method =
@@ -67,8 +79,9 @@ Method is Shown {
 BlockReport is Shown {
   fn text(self) -> Text {
     exceptions = @exception_count.with_noun("exception", "exceptions")
+    filler = if @filler is some(found) { ", {found}" } else { "" }
     "{@count.with_noun("float", "floats")} in {@size} bytes: {@method}, "
-      + "{@bits_per_value.with_noun("bit", "bits")} each, {exceptions}"
+      + "{@bits_per_value.with_noun("bit", "bits")} each, {exceptions}{filler}"
   }
 }
 
@@ -144,8 +157,8 @@ pub fn compress<T: Value>(values: [T]) -> Compressed {
 
     start = index * block_length
     patterns = values[start..min(start + block_length, values.size)].map(value => value.pattern())
-    chosen = body.smallest(patterns, T.precision)
-    version = max(version, version_for(chosen.method.number()))
+    chosen = block.smallest(patterns, T.precision)
+    version = max(version, version_for(chosen.first_byte()))
     chosen.write(edit bytes)
     blocks.push(describe(chosen))
     spec starts = starts + [bytes.size]
@@ -311,16 +324,16 @@ fn append<T: Value>(edit values: List<T>, patterns: [u64]) fails Error {
   values.append(patterns.map(pattern => T.from_pattern(pattern)))
 }
 
-fn describe(stored: Body) -> BlockReport {
-  proved require stored.shape().count > 0
+fn describe(stored: Block) -> BlockReport {
+  proved require stored.count() > 0
 
-  claim result.count == stored.shape().count and result.size == stored.size()
+  claim result.count == stored.count() and result.size == stored.size()
   claim every bytes: List<u8> {
-    if stored.is_written_as(bytes) { result.describes(bytes, stored.shape().precision) }
+    if stored.is_written_as(bytes) { result.describes(bytes, stored.precision()) }
   }
 
-  shape = stored.shape()
-  method: Method = match stored.method {
+  shape = stored.body.shape()
+  method: Method = match stored.body.method {
     :raw => :raw
     :decimal(scale) => :decimal(scale.places)
     :dictionary(entries) => :dictionary(entries.prefix_width(shape.precision))
@@ -329,10 +342,15 @@ fn describe(stored: Body) -> BlockReport {
 
   BlockReport {
     method,
-    count: shape.count,
+    count: stored.count(),
     bits_per_value: shape.width,
     exception_count: shape.exception_count,
-    size: shape.size(),
+    size: stored.size(),
+    filler: stored.filler.map(found => Filler {
+      pattern: found.pattern,
+      precision: shape.precision,
+      count: found.count,
+    }),
   }
 }
 
@@ -390,14 +408,14 @@ fn read_count(edit input: Cursor) -> Size {
   count
 }
 
-fn read_block(edit input: Cursor, header: Header, index: Size) -> Body fails Error {
+fn read_block(edit input: Cursor, header: Header, index: Size) -> Block fails Error {
   proved require index < block_count(header.count)
 
   spec bytes = old input.rest
   spec length = min(header.count - index * block_length, block_length)
   claim if succeeds {
-    result.shape().count == length
-      and result.shape().precision == header.precision
+    result.count() == length
+      and result.precision() == header.precision
       and result.size() <= bytes.size
       and result.is_written_as(bytes[..result.size()])
       and version_has(header.version, bytes)
@@ -407,7 +425,7 @@ fn read_block(edit input: Cursor, header: Header, index: Size) -> Body fails Err
   claim every end: Size {
     if end <= bytes.size
         and version_has(header.version, bytes)
-        and body.is_valid(bytes[..end], length, header.precision) {
+        and block.is_valid(bytes[..end], length, header.precision) {
       succeeds and result.size() == end
     }
   }
@@ -417,7 +435,7 @@ fn read_block(edit input: Cursor, header: Header, index: Size) -> Body fails Err
       if patterns.size == length
           and end <= bytes.size
           and version_has(header.version, bytes)
-          and body.stores(bytes[..end], patterns, header.precision) {
+          and block.stores(bytes[..end], patterns, header.precision) {
         succeeds and result.holds(patterns) and input.rest == bytes[end..]
       }
     }
@@ -428,7 +446,7 @@ fn read_block(edit input: Cursor, header: Header, index: Size) -> Body fails Err
   }
 
   count = min(header.count - index * block_length, block_length)
-  body.read(edit input, count, header.precision) catch problem {
+  block.read(edit input, count, header.precision) catch problem {
     match problem {
       cursor.Error(_) => fail Error.truncated
       Impossible(_) => fail Error.bad_block(index)
@@ -489,7 +507,7 @@ spec fn has_header(bytes: [u8], precision: Precision, count: Int, end: Int) -> B
 spec fn has_blocks(bytes: [u8], patterns: [u64], precision: Precision, starts: [Int]) -> Bool {
   every i in 0..starts.size - 1 {
     0 <= starts[i] <= starts[i + 1] <= bytes.size
-      and body.stores(bytes[starts[i]..starts[i + 1]], block_of(patterns, i), precision)
+      and block.stores(bytes[starts[i]..starts[i + 1]], block_of(patterns, i), precision)
   }
 }
 
@@ -549,7 +567,31 @@ spec fn has_reports(bytes: [u8], blocks: [BlockReport], header: Header, starts: 
 spec fn BlockReport.describes(self, bytes: [u8], precision: Precision) -> Bool {
   opaque
 
-  if not body.is_valid(bytes, @count, precision) or bytes.size < 4 { return false }
+  if not block.is_valid(bytes, @count, precision) or @size != bytes.size { return false }
+  filler = @filler else return @describes_body(bytes, @count, precision)
+
+  marks_start = if precision is :single { 5 } else { 9 }
+  body_start = marks_start + (@count + 7) / 8
+  body_start <= bytes.size
+    and bytes[0] == 4
+    and filler.precision == precision
+    and filler.pattern
+      == (if precision is :single { u64(bytes.load_le32(1)) } else { bytes.load_le64(1) })
+    and filler.count == ones_in(bytes[marks_start..body_start], @count)
+    and @describes_body(bytes[body_start..], @count - filler.count, precision)
+}
+
+// Returns how many of the first `count` bits are set.
+spec fn ones_in(bytes: [u8], count: Int) -> Int {
+  require count <= 8 * bytes.size
+
+  if count <= 0 { return 0 }
+  ones_in(bytes, count - 1) + Int(has_bit(bytes[(count - 1) / 8], (count - 1) % 8))
+}
+
+// Whether this report's method, bits and exceptions are those in a body of `count` floats.
+spec fn BlockReport.describes_body(self, bytes: [u8], count: Int, precision: Precision) -> Bool {
+  if bytes.size < 3 or count < 0 or (@method is :dictionary(_) and bytes.size < 4) { return false }
 
   float_width = if precision is :single { 32 } else { 64 }
   (has_method, width, codes_start) = match @method {
@@ -563,10 +605,9 @@ spec fn BlockReport.describes(self, bytes: [u8], precision: Precision) -> Bool {
     :series(places) => (bytes[0] == 3 and places == i8.wrap(bytes[1]), Int(bytes[2]), 19)
   }
 
-  codes_end = codes_start + (@count * width + 7) / 8
+  codes_end = codes_start + (count * width + 7) / 8
   has_method
     and @bits_per_value == width
-    and @size == bytes.size
     and codes_end + 2 <= bytes.size
     and @exception_count == bytes.load_le16(codes_end)
 }

@@ -183,27 +183,6 @@ pub spec fn Body.is_written_as(self, bytes: [u8]) -> Bool {
     and exception_list.is_written_as(@exceptions, @precision, bytes[end..])
 }
 
-// Whether these are the bytes of some body of this many floats.
-pub spec fn is_valid(bytes: [u8], count: Int, precision: Precision) -> Bool {
-  opaque
-
-  any body: Body {
-    body.precision == precision and body.codes.size == count and body.is_written_as(bytes)
-  }
-}
-
-// Whether these are the bytes of a body that holds these bit patterns.
-pub spec fn stores(bytes: [u8], patterns: [u64], precision: Precision) -> Bool {
-  opaque
-
-  any body: Body {
-    body.precision == precision
-      and body.codes.size == patterns.size
-      and body.holds(patterns)
-      and body.is_written_as(bytes)
-  }
-}
-
 pub fn Body.write(self, edit out: List<u8>) {
   claim out.size == old out.size + @size()
   claim out.starts_with(old out) and @is_written_as(out[old out.size..])

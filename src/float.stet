@@ -28,6 +28,12 @@ pub inline fn Precision.round(self, value: F64) -> F64 {
   if self is :single { F32(value) } else { value }
 }
 
+// Returns the float in the fewest digits that give it in this precision.
+pub fn Precision.show(self, pattern: u64) -> Text {
+  if pattern == @pattern(-0.0) { return "-0" }  // Stet prints it as 0.
+  if self is :single { "{F32(@value(pattern))}" } else { "{@value(pattern)}" }
+}
+
 pub trait Value: Plain + Copy {
   const precision: Precision
 

@@ -146,17 +146,31 @@ fn draw_method(edit rng: Rng, float_width: Int, version: Int, edit out: List<u8>
   }
 }
 
+// Appends a filler, and returns how many floats it marks. That's often none of them, or all.
+fn draw_filler(edit rng: Rng, count: Int, float_width: Int, edit out: List<u8>) -> Int {
+  out.push(4)
+  out.extend(rng.next().le_bytes()[..float_width / 8])
+  marks = u64.wrap(draw(edit rng, 0, (1 << count) - 1))
+  out.extend(marks.le_bytes()[..count.ceil_div(8)])
+  (marks % (u64(1) << count)).count_ones()
+}
+
 // Returns one block of drawn fields, which mostly keeps the rules, though no search would make it.
 fn draw_stream(edit rng: Rng, version: Int) -> List<u8> {
-  (float_width, count) = (32 << rng.below(2), 1 + rng.below(20))
+  float_width = 32 << rng.below(2)
+  var count = 1 + rng.below(20)
   var out: List<u8> = ['F', 'P', u8(version), u8(float_width / 8), u8(count)]
+  if version == 2 and rng.below(2) == 0 {
+    count -= draw_filler(edit rng, count, float_width, edit out)
+  }
+
   bit_count = count * max(draw_method(edit rng, float_width, version, edit out), 0)
   for _ in 0..bit_count / 8 { out.push(u8.wrap(rng.next())) }
   if bit_count % 8 != 0 {
     out.push(u8.wrap(draw(edit rng, 0, (1 << (bit_count % 8)) - 1)))
   }
 
-  exception_count = rng.below(4)
+  exception_count = if count == 0 { rng.below(2) } else { rng.below(4) }
   out.put_le16(u16(exception_count))
   for _ in 0..exception_count {
     out.put_le16(u16.wrap(draw(edit rng, 0, count - 1)))

@@ -2,7 +2,7 @@
 // borrows the report's types, so a change that the package makes to both its writer and its reader
 // still shows. Change it only when FORMAT.md changes.
 
-import floatpack { BlockReport, Method, Report }
+import floatpack { BlockReport, Filler, Method, Report }
 
 pub data Contents { patterns: List<u64>, report: Report }
 
@@ -74,6 +74,36 @@ fn read_count(edit input: Bits) -> Int {
 data Decoded { method: Method, width: Int, patterns: List<u64> }
 
 fn read_block(
+  edit input: Bits,
+  count: Size,
+  float_width: Int,
+  version: Int,
+) -> (List<u64>, BlockReport) {
+  start = input.position
+  if version == 1 or input.bytes.get(start / 8) != 4 {
+    return read_body(edit input, count, float_width, version)
+  }
+
+  _ = input.byte()
+  pattern = input.next(float_width)
+  marks = read_codes(edit input, count, 1)
+  (others, body) = read_body(edit input, marks.count(mark => mark == 0), float_width, version)
+
+  var patterns = copy others
+  for at, mark in marks {
+    if mark == 1 { patterns.insert(at, pattern) }
+  }
+
+  filler = Filler {
+    pattern,
+    precision: if float_width == 32 { :single } else { :double },
+    count: count - others.size,
+  }
+
+  (patterns, BlockReport { ..body, count, size: (input.position - start) / 8, filler })
+}
+
+fn read_body(
   edit input: Bits,
   count: Size,
   float_width: Int,

@@ -11,7 +11,7 @@ proof fn next_block(bytes: [u8], precision: Precision, index: Size, rest: [u8]) 
         0 <= end <= rest.size
           and block_of(original, index).size
             == min(original.size - index * block_length, block_length)
-          and body.stores(rest[..end], block_of(original, index), precision)
+          and block.stores(rest[..end], block_of(original, index), precision)
           and rest[end..] == bytes[starts[index + 1]..]
       }
     }

@@ -1,0 +1,137 @@
+// One block of floats, and its bytes. It may have a filler, and its body holds the other floats.
+
+must not panic
+
+import cursor { Cursor }
+import ./body as bodies { Body }
+import ./filler as fillers { Filler }
+import ./float { Precision }
+import ./layout { Count, block_length }
+import ./packing
+
+pub type Block { pub readonly filler: Filler?, pub readonly body: Body }
+  claim if @filler is some(filler) {
+    filler.suits(@precision()) and filler.other_count() == @body.shape().count
+  }
+
+// Returns the smallest block that holds these bit patterns.
+pub fn smallest(patterns: [u64], precision: Precision) -> Block {
+  require patterns.size <= block_length
+  proved require packing.all_fit(patterns, precision.width())
+
+  claim result.holds(patterns)
+  claim result.count() == patterns.size and result.precision() == precision
+  claim result.size() <= 3 + patterns.size * precision.size()
+  claim bodies.is_best(result.first_byte(), result.size(), patterns, precision)
+
+  Block { filler: none, body: bodies.smallest(patterns, precision) }
+}
+
+pub spec fn Block.holds(self, patterns: [u64]) -> Bool {
+  opaque
+
+  match @filler {
+    some(filler) => filler.gives(@body.patterns(), patterns)
+    none => @body.holds(patterns)
+  }
+}
+
+// Returns the bit patterns that the block holds.
+pub fn Block.patterns(self) -> List<u64> {
+  claim @holds(result) and result.size == @count()
+  claim every original: List<u64> {
+    if @holds(original) { result == original }
+  }
+
+  others = @body.patterns()
+  if @filler is some(filler) { filler.fill(others) } else { others }
+}
+
+pub fn Block.precision(self) -> Precision { @body.shape().precision }
+
+// Returns the number of floats, with the fillers.
+pub fn Block.count(self) -> Count {
+  if @filler is some(filler) { filler.marks.size } else { @body.shape().count }
+}
+
+// Returns the number of bytes that `write` appends.
+pub fn Block.size(self) -> Int { @body_start() + @body.size() }
+
+pub fn Block.body_start(self) -> Int {
+  if @filler is none { 0 } else { fillers.size(@count(), @precision()) }
+}
+
+pub fn Block.first_byte(self) -> u8 {
+  if @filler is none { @body.method.number() } else { fillers.number }
+}
+
+pub spec fn Block.is_written_as(self, bytes: [u8]) -> Bool {
+  opaque
+
+  bytes.size == @size()
+    and bytes[0] == @first_byte()
+    and @body.is_written_as(bytes[@body_start()..])
+    and if @filler is some(filler) {
+      filler.is_written_as(@precision(), bytes[..@body_start()])
+    } else {
+      true
+    }
+}
+
+// Whether these are the bytes of some block of this many floats.
+pub spec fn is_valid(bytes: [u8], count: Int, precision: Precision) -> Bool {
+  opaque
+
+  any block: Block {
+    block.precision() == precision and block.count() == count and block.is_written_as(bytes)
+  }
+}
+
+// Whether these are the bytes of a block that holds these bit patterns.
+pub spec fn stores(bytes: [u8], patterns: [u64], precision: Precision) -> Bool {
+  opaque
+
+  any block: Block {
+    block.precision() == precision
+      and block.count() == patterns.size
+      and block.holds(patterns)
+      and block.is_written_as(bytes)
+  }
+}
+
+pub fn Block.write(self, edit out: List<u8>) {
+  claim out.size == old out.size + @size()
+  claim out.starts_with(old out) and @is_written_as(out[old out.size..])
+
+  if @filler is some(filler) { filler.write(@precision(), edit out) }
+  @body.write(edit out)
+}
+
+pub fn read(edit input: Cursor, count: Count, precision: Precision) -> Block {
+  spec bytes = old input.rest
+  claim if succeeds {
+    result.count() == count
+      and result.precision() == precision
+      and result.size() <= bytes.size
+      and result.is_written_as(bytes[..result.size()])
+      and input.rest == bytes[result.size()..]
+  }
+
+  claim every written: Block {
+    end = written.size()
+    if written.count() == count
+        and written.precision() == precision
+        and end <= bytes.size
+        and written.is_written_as(bytes[..end]) {
+      succeeds and result == written and input.rest == bytes[end..]
+    }
+  }
+
+  if input.rest.first() != fillers.number {
+    return Block { filler: none, body: bodies.read(edit input, count, precision) }
+  }
+
+  filler = fillers.read(edit input, count, precision)
+  body = bodies.read(edit input, filler.other_count(), precision)
+  Block { filler, body }
+}
