@@ -12,7 +12,6 @@ part src/proofs/stream
 import cursor { Cursor }
 import leb128
 import ./src/block { Block }
-import ./src/body
 import ./src/decimal
 import ./src/float
 import ./src/layout { Impossible }
@@ -526,7 +525,7 @@ spec fn version_has(version: Int, bytes: [u8]) -> Bool {
 spec fn has_best_blocks(bytes: [u8], patterns: [u64], precision: Precision, starts: [Int]) -> Bool {
   every i in 0..starts.size - 1 {
     0 <= starts[i] < bytes.size
-      and body.is_best(
+      and block.is_best(
         bytes[starts[i]],
         starts[i + 1] - starts[i],
         block_of(patterns, i),

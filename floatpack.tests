@@ -194,9 +194,15 @@ test "odd values among prices become exceptions, and cost the prices nothing" {
   }
 }
 
-test "a decimal that's far from the rest is kept, and widens every code" {
-  [found] = round_trip(doubles(typed(100, 100, 355, 2) + ["50.0"])) else panic("one block")
-  expect found.method == :decimal(2) and found.bits_per_value == 13 and found.exception_count == 0
+test "a decimal that's far from the rest widens every code, unless it's the filler" {
+  near = typed(100, 100, 355, 2)
+  [one] = round_trip(doubles(near + ["50.0"])) else panic("one block")
+  expect one.method == :decimal(2)
+    and one.bits_per_value == 8
+    and one.filler?.pattern == 50.0.bits()
+
+  [two] = round_trip(doubles(near + ["50.0", "51.0"])) else panic("one block")
+  expect two.method == :decimal(2) and two.bits_per_value == 13 and two.exception_count == 0
 }
 
 test "a float that's one step from a decimal isn't taken for it" {

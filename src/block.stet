@@ -4,6 +4,7 @@ must not panic
 
 import cursor { Cursor }
 import ./body as bodies { Body }
+import ./candidates
 import ./filler as fillers { Filler }
 import ./float { Precision }
 import ./layout { Count, block_length }
@@ -14,7 +15,7 @@ pub type Block { pub readonly filler: Filler?, pub readonly body: Body }
     filler.suits(@precision()) and filler.other_count() == @body.shape().count
   }
 
-// Returns the smallest block that holds these bit patterns.
+// Returns the smallest block that holds these bit patterns. One with no filler wins a tie.
 pub fn smallest(patterns: [u64], precision: Precision) -> Block {
   require patterns.size <= block_length
   proved require packing.all_fit(patterns, precision.width())
@@ -22,9 +23,67 @@ pub fn smallest(patterns: [u64], precision: Precision) -> Block {
   claim result.holds(patterns)
   claim result.count() == patterns.size and result.precision() == precision
   claim result.size() <= 3 + patterns.size * precision.size()
-  claim bodies.is_best(result.first_byte(), result.size(), patterns, precision)
+  claim is_best(result.first_byte(), result.size(), patterns, precision)
 
-  Block { filler: none, body: bodies.smallest(patterns, precision) }
+  body = bodies.smallest(patterns, precision)
+  search(patterns, precision, body.size()) else Block { filler: none, body }
+}
+
+// Whether a block with this first byte and size wins among those tried for these floats: the best
+// body alone, and what the search for a filler finds when it's asked to beat that.
+pub spec fn is_best(first_byte: Int, size: Int, patterns: [u64], precision: Precision) -> Bool {
+  opaque
+
+  if patterns.size > block_length or not packing.all_fit(patterns, precision.width()) {
+    return false
+  }
+
+  alone = bodies.smallest(patterns, precision)
+  bodies.is_best(alone.method.number(), alone.size(), patterns, precision)
+    and match search(patterns, precision, alone.size()) {
+      some(filled) => first_byte == 4 and size == filled.size() and size < alone.size()
+      none => first_byte == alone.method.number() and size == alone.size()
+    }
+}
+
+// Returns the smallest block that has a filler, if that's smaller than the best that has none. The
+// lower pattern wins a tie.
+fn search(patterns: [u64], precision: Precision, size_alone: Int) -> Block? {
+  require patterns.size <= block_length
+  proved require packing.all_fit(patterns, precision.width())
+
+  claim if result is some(found) {
+    found.holds(patterns)
+      and found.count() == patterns.size
+      and found.precision() == precision
+      and found.filler is not none
+      and found.size() < size_alone
+  }
+
+  var best: Block? = none
+  for pattern in candidates.of(patterns, precision) {
+    limit = match best {
+      some(found) => found.size() + Int(found.filler is some(filler) and pattern < filler.pattern)
+      none => size_alone
+    }
+
+    tried = with_filler(pattern, patterns, precision)
+    if tried.size() < limit { best = tried }
+  }
+
+  best
+}
+
+// The other floats take the body that they'd have taken alone.
+fn with_filler(pattern: u64, patterns: [u64], precision: Precision) -> Block {
+  require patterns.size <= block_length
+  proved require packing.all_fit(patterns, precision.width())
+  proved require pattern <= packing.mask(precision.width())
+
+  claim result.holds(patterns)
+
+  body = bodies.smallest(fillers.others(patterns, pattern), precision)
+  Block { filler: Filler.new(pattern, patterns), body }
 }
 
 pub spec fn Block.holds(self, patterns: [u64]) -> Bool {

@@ -19,6 +19,22 @@ pub type Filler {
 
 pub spec fn marks_in(marks: [u64]) -> Int { marks.count(mark => mark == 1) }
 
+// Returns a filler that stands for each of these floats that has just this pattern.
+pub simd fn Filler.new(pattern: u64, patterns: [u64]) -> Filler {
+  require patterns.size <= block_length
+
+  claim result.pattern == pattern and result.count == patterns.count(each => each == pattern)
+  claim result.gives(others(patterns, pattern), patterns)
+
+  marks = patterns.map(each => if each == pattern { u64(1) } else { 0 })
+  Filler { pattern, count: marks.count(mark => mark == 1), marks }
+}
+
+// Returns the floats that don't have this pattern.
+pub fn others(patterns: [u64], pattern: u64) -> List<u64> {
+  patterns.filter(each => each != pattern)
+}
+
 pub fn Filler.other_count(self) -> Count { @marks.size - @count }
 
 // Whether these floats are the filler at each mark, and the others, in order, everywhere else.

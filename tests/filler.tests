@@ -1,4 +1,5 @@
-import floatpack { BlockReport, Filler, decompress, inspect }
+import floatpack { BlockReport, Filler, compress, decompress, inspect }
+import ./columns { meter, round_trip }
 
 // Ten F32s, of which those at 0, 3, 4 and 9 are -9999. The others are a series with 1 place, 0
 // bits, a base of 5 and a step of 2, whose fourth is replaced by an infinity.
@@ -74,4 +75,102 @@ test "a filler prints as a float of its own precision" {
   expect printed(0.0) == "filler 0 for 1 float"
   expect printed(-0.0) == "filler -0 for 1 float"
   expect printed(F32(-0.0)) == "filler -0 for 1 float"
+}
+
+const nan: u64 = 0x7ff8_0000_0000_0000
+
+fn temperatures() -> List<F64> { List.filled_by(1024, i => F64(200 + 37 * i % 64) / 10.0) }
+
+fn with_gaps<T: Plain + Copy>(values: [T], gap: T, period: Int) -> List<T> {
+  List.filled_by(values.size, i => if i % period == 0 { gap } else { values[i] })
+}
+
+fn lines<T: floatpack.Value>(values: [T]) -> List<Text> { round_trip(values).map(each => "{each}") }
+
+test "temperatures that jump about have the bytes and the line that version 1 gave them" {
+  // 1 place, 6 bits and a base of 200.
+  var bytes: List<u8> = ['F', 'P', 1, 8, 0x80, 8, 1, 1, 6, 200, 0, 0, 0, 0, 0, 0, 0]
+  for i in 0..1024 by 4 {
+    codes = [0, 1, 2, 3].sum(k => (37 * (i + k) % 64) << (6 * k))
+    bytes.extend(u32(codes).le_bytes()[..3])
+  }
+
+  expect compress(temperatures()).bytes == bytes + [0, 0]
+  expect lines(temperatures())
+    == ["1,024 floats in 781 bytes: integers times 1e-1, 6 bits each, 0 exceptions"]
+}
+
+test "NaNs among temperatures are the filler" {
+  values = with_gaps(temperatures(), F64.nan(), 3)
+  expect round_trip(values)[0].filler == Filler { pattern: nan, precision: :double, count: 342 }
+  expect lines(values) == [
+    "1,024 floats in 662 bytes: integers times 1e-1, 6 bits each, 0 exceptions, "
+      + "filler NaN for 342 floats",
+  ]
+}
+
+test "a few -9999s are the filler, and widen nothing" {
+  expect lines(with_gaps(temperatures().map(value => F32(value)), F32(-9999.0), 100)) == [
+    "1,024 floats in 906 bytes: integers times 1e-1, 6 bits each, 0 exceptions, "
+      + "filler -9999 for 11 floats",
+  ]
+}
+
+fn meter_with_gaps() -> List<u64> {
+  var patterns = with_gaps(meter().map(value => value.bits()), nan, 10)
+  (patterns[7], patterns[501]) = ((-0.0).bits(), nan + 1)
+  patterns
+}
+
+test "a filler stands only for its own pattern, and other odd floats are exceptions" {
+  expect round_trip(meter_with_gaps()) == [
+    BlockReport {
+      method: :series(3),
+      count: 1024,
+      bits_per_value: 10,
+      exception_count: 2,
+      size: 1330,
+      filler: Filler { pattern: nan, precision: :double, count: 103 },
+    },
+  ]
+
+  expect decompress<F64>(compress(meter_with_gaps()).bytes) fails :nan_would_change(501)
+}
+
+test "bytes with a filler and a series are a later version, and can't be cut or added to" {
+  bytes = compress(meter_with_gaps()).bytes
+  expect bytes.starts_with(['F', 'P', 2])
+  for size in 0..bytes.size {
+    expect decompress<u64>(bytes[..size]) fails :truncated
+    expect inspect(bytes[..size]) fails :truncated
+  }
+
+  expect decompress<u64>(bytes + [0]) fails :trailing_bytes
+  expect inspect(bytes + [0]) fails :trailing_bytes
+}
+
+test "one float over and over is the filler, unless a method takes less" {
+  pies = List.filled(1024, 3.141592653589793)
+  expect compress(pies).bytes == concat([
+    ['F', 'P', 2, 8, 0x80, 8],
+    [4, 0x18, 0x2d, 0x44, 0x54, 0xfb, 0x21, 0x09, 0x40],
+    [u8(0xff); 128],
+    [0, 0, 0],
+  ])
+
+  expect lines(pies) == [
+    "1,024 floats in 140 bytes: raw, 64 bits each, 0 exceptions, "
+      + "filler 3.141592653589793 for 1,024 floats",
+  ]
+
+  expect compress(List.filled(1024, nan)).bytes
+    == ['F', 'P', 1, 8, 0x80, 8, 2, 0, 0, 48, 0xf8, 0x7f, 0, 0]
+}
+
+test "one block with a filler makes the array version 2, wherever it is" {
+  (plain, filled) = (temperatures(), with_gaps(temperatures(), F64.nan(), 3))
+  expect compress(plain + plain).bytes[2] == 1
+  for values in [filled + plain, plain + filled] {
+    expect compress(values).bytes[2] == 2 and round_trip(values).size == 2
+  }
 }

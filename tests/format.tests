@@ -31,6 +31,7 @@ test "FORMAT.md is enough to read several blocks of each method" {
   check_written([:binary_fractions, :binary_fractions, :binary_fractions, :noise], 2100, 5)
   check_written([:noise], 16_384, 6)
   check_written([:series(3, 5, 2)], 2100, 7)
+  check_written([:series(2, 6, 1), :constant(-9999.0), :constant(F64.nan())], 2100, 8)
 }
 
 // Returns the bytes after a header whose count takes one byte or two.

@@ -1,5 +1,5 @@
 // Compares each block's method and size with those that a slow model finds by trying everything.
-// The model is written from FORMAT.md, and calls none of the package's code.
+// The model is written from FORMAT.md and NOTES.md, and calls none of the package's code.
 
 import floatpack
 import random
@@ -9,16 +9,15 @@ fn block_size(count: Int, parameters: Int, width: Int, exceptions: Int, float_wi
   1 + parameters + (count * width).ceil_div(8) + 2 + exceptions * (2 + float_width / 8)
 }
 
+fn value_of(pattern: u64, float_width: Int) -> F64 {
+  if float_width == 32 { F32.from_bits(u32(pattern)) } else { F64.from_bits(pattern) }
+}
+
 // Returns the integers of the floats that convert.
 fn integers(patterns: [u64], float_width: Int, places: Int) -> List<Int> {
   factor = F64.from_decimal(1, places)
   patterns.filter_map(pattern => {
-    value: F64 = if float_width == 32 {
-      F32.from_bits(u32(pattern))
-    } else {
-      F64.from_bits(pattern)
-    }
-
+    value = value_of(pattern, float_width)
     digits =
       try (value * factor).round_half_even().to_int(-999_999_999_999_999, 999_999_999_999_999)
     if pattern_of(F64.from_decimal(digits, -places), float_width) == pattern {
@@ -90,9 +89,9 @@ fn least_sizes(patterns: [u64], float_width: Int) -> ([Int; 4], Int) {
 }
 
 // What the rules settle about a block. Only a series has a rule for which places win a tie.
-data Choice { kind: Kind, size: Int, series_places: Int? }
+data Choice { kind: Kind, size: Int, series_places: Int?, filler: u64? = none }
 
-fn winner(patterns: [u64], float_width: Int) -> Choice {
+fn best_method(patterns: [u64], float_width: Int) -> Choice {
   (sizes, places) = least_sizes(patterns, float_width)
   var kind = Kind.raw
   for next in Kind.all {
@@ -106,6 +105,40 @@ fn winner(patterns: [u64], float_width: Int) -> Choice {
   }
 }
 
+fn commonest(patterns: [u64]) -> u64? {
+  var counts = Map<u64, Int>()
+  for pattern in patterns { counts.increment(pattern) }
+  counts.entry_list().min_by(entry => (-entry.value, entry.key))?.key
+}
+
+// Returns the fillers that a block tries, lowest first.
+fn fillers(patterns: [u64], float_width: Int) -> List<u64> {
+  nans = patterns.filter(pattern => value_of(pattern, float_width).is_nan())
+  numbers = patterns
+    .filter(pattern => not value_of(pattern, float_width).is_nan())
+    .sorted_by(pattern => {
+      (value_of(pattern, float_width), pattern >> (float_width - 1) == 0)
+    })
+
+  var tried = List<u64>()
+  for choice in [commonest(patterns), commonest(nans), numbers.first(), numbers.last()] {
+    if choice is some(pattern) and not tried.has(pattern) { tried.push(pattern) }
+  }
+
+  tried.sorted()
+}
+
+fn winner(patterns: [u64], float_width: Int) -> Choice {
+  var best = best_method(patterns, float_width)
+  for filler in fillers(patterns, float_width) {
+    others = best_method(patterns.filter(pattern => pattern != filler), float_width)
+    size = 1 + float_width / 8 + patterns.size.ceil_div(8) + others.size
+    if size < best.size { best = Choice { ..others, size, filler } }
+  }
+
+  best
+}
+
 fn choice_in(block: floatpack.BlockReport) -> Choice {
   kind: Kind = match block.method {
     :raw => :raw
@@ -115,7 +148,7 @@ fn choice_in(block: floatpack.BlockReport) -> Choice {
   }
 
   series_places: Int? = if block.method is :series(places) { places } else { none }
-  Choice { kind, size: block.size, series_places }
+  Choice { kind, size: block.size, series_places, filler: block.filler?.pattern }
 }
 
 fn check<T: floatpack.Value + Equal>(values: [T], patterns: [u64], float_width: Int) {
@@ -125,7 +158,8 @@ fn check<T: floatpack.Value + Equal>(values: [T], patterns: [u64], float_width: 
   expect compressed.report.blocks.map(choice_in)
     == patterns.chunks(1024).map(block => winner(block, float_width))
 
-  is_new = compressed.report.blocks.any(block => block.method is :series(_))
+  is_new =
+    compressed.report.blocks.any(block => block.method is :series(_) or block.filler is not none)
   expect compressed.bytes[2] == if is_new { 2 } else { 1 }
 }
 
@@ -232,4 +266,56 @@ test "a series only wins if it's smaller" {
   }
 
   expect gaps.has(1) and gaps.has(0) and gaps.has(-1)
+}
+
+test "no filler beats a filler of the same size" {
+  // One NaN is 10 bytes as an exception, and as a filler it's 9 and the marks. It takes no code
+  // then, which saves another byte.
+  for (count, has_filler) in [(8, true), (9, false), (17, false)] {
+    patterns = List
+      .filled_by(count, i => if i == 1 { F64.nan() } else { F64(100 + 201 * (i % 2) + i) / 100.0 })
+      .map(value => value.bits())
+    check(patterns, patterns, 64)
+    expect (floatpack.compress(patterns).report.blocks[0].filler is not none) == has_filler
+  }
+}
+
+test "of two fillers that give the same size, the lower pattern wins" {
+  // Without either, the other is all that's left.
+  (low, high) = (3.141592653589793.bits(), (-1.4142135623730951).bits())
+  for patterns in [[low, high, low, high], [high, low, high, low]] {
+    check(patterns, patterns, 64)
+    expect floatpack.compress(patterns).report.blocks[0].filler?.pattern == low
+  }
+
+  // Either leaves a decimal of no bits, so it's a tie whichever is the commoner.
+  for lows in [40, 60] {
+    values = List.filled_by(100, i => if i * 37 % 100 < lows { 19.99 } else { 12_345.67 })
+    expect floatpack.compress(values).report.blocks[0].filler?.pattern == 19.99.bits()
+  }
+}
+
+// Fillers win, lose and tie by a byte or two here, and the rare ones matter as much as the common.
+test "a few repeats of a few floats take the filler that the model does" (
+  sources: Sources,
+  seed: u16,
+) {
+  var rng = random.new(seed)
+  for float_width in [32, 64] {
+    odd = [F64.nan(), -0.0, 0.0, F64.infinity(), -F64.infinity(), -9999.0, 1e9].map(
+      value => pattern_of(value, float_width)
+    )
+    var patterns = mixture(sources, 1 + rng.below(60), float_width, edit rng)
+    pool = odd + [odd[0] + 1, odd[0] | odd[1]] + patterns.first_items(3)
+    for _ in 0..1 + rng.below(3) {
+      repeated = pool[rng.below(pool.size)]
+      for _ in 0..1 + rng.below(5) { patterns[rng.below(patterns.size)] = repeated }
+    }
+
+    if float_width == 32 {
+      check(patterns.map(pattern => u32(pattern)), patterns, 32)
+    } else {
+      check(patterns, patterns, 64)
+    }
+  }
 }
