@@ -44,4 +44,13 @@ fn main() {
   time("full precision", List.filled_by(count, _ => rng.normal()))
   time("full precision F32s", List.filled_by(count, _ => F32(rng.normal())))
   time("random bits", List.filled_by(count, _ => rng.next()))
+
+  // About a second apart, to the millisecond.
+  time(
+    "timestamps",
+    List.filled_by(count, i => F64(1_798_761_600_000 + 1000 * i + rng.below(8)) / 1000.0),
+  )
+  time("temperatures, 1% -9999", List.filled_by(count, _ => {
+    if rng.below(100) == 0 { -9999.0 } else { F64(200 + rng.below(64)) / 10.0 }
+  }))
 }
