@@ -3,12 +3,13 @@
 must not panic
 
 import cursor { Cursor }
-import ./body as bodies { Body }
+import ./body as bodies { Body, Scope }
 import ./candidates
 import ./filler as fillers { Filler }
 import ./float { Precision }
 import ./layout { Count, block_length }
 import ./packing
+import ./survey
 
 pub type Block { pub readonly filler: Filler?, pub readonly body: Body }
   claim if @filler is some(filler) {
@@ -60,30 +61,30 @@ fn search(patterns: [u64], precision: Precision, size_alone: Int) -> Block? {
       and found.size() < size_alone
   }
 
+  tried = candidates.of(patterns, precision)
+  filler_size = fillers.size(patterns.size, precision)
+  span = survey.span(patterns, tried, precision, size_alone - filler_size)
+
   var best: Block? = none
-  for pattern in candidates.of(patterns, precision) {
+  for pattern in tried {
     limit = match best {
       some(found) => found.size() + Int(found.filler is some(filler) and pattern < filler.pattern)
       none => size_alone
     }
 
-    tried = with_filler(pattern, patterns, precision)
-    if tried.size() < limit { best = tried }
+    // Raw or a dictionary could have kept each filler too, for at most a code and an exception.
+    // That took no less than `size_alone`, so there's a limit to what they can save now.
+    most_saved = fillers.occurrences(patterns, pattern) * (2 + 2 * precision.size())
+    has_dictionary = size_alone - most_saved + filler_size < limit
+    if span is none and not has_dictionary { continue }
+
+    others = fillers.others(patterns, pattern)
+    body = bodies.search(others, precision, limit - filler_size, Scope { span, has_dictionary })
+      else continue
+    best = Block { filler: Filler.new(pattern, patterns), body }
   }
 
   best
-}
-
-// The other floats take the body that they'd have taken alone.
-fn with_filler(pattern: u64, patterns: [u64], precision: Precision) -> Block {
-  require patterns.size <= block_length
-  proved require packing.all_fit(patterns, precision.width())
-  proved require pattern <= packing.mask(precision.width())
-
-  claim result.holds(patterns)
-
-  body = bodies.smallest(fillers.others(patterns, pattern), precision)
-  Block { filler: Filler.new(pattern, patterns), body }
 }
 
 pub spec fn Block.holds(self, patterns: [u64]) -> Bool {

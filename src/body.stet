@@ -4,7 +4,7 @@
 must not panic
 
 import cursor { Cursor }
-import ./decimal { Places }
+import ./decimal { Places, Span, Sweep }
 import ./dictionary
 import ./exception_list { Exception }
 import ./float { Precision }
@@ -38,56 +38,106 @@ pub fn smallest(patterns: [u64], precision: Precision) -> Body {
   claim every call in encode.calls { call.result is some(tried) and result.size() <= tried.size() }
   claim is_best(result.method.number(), result.size(), patterns, precision)
 
-  var best = encode(patterns, precision, :raw, patterns)
-  if decimal.search(patterns, precision, best.size()) is some(scale) {
-    best =
-      smaller(best, encode(patterns, precision, :decimal(scale), scale.codes(patterns, precision)))
-  }
-
-  if dictionary.search(patterns, precision, best.size()) is some(found) {
-    best = smaller(best, encode(patterns, precision, :dictionary(found), found.codes(patterns)))
-  }
-
-  if series.search(patterns, precision, best.size()) is some(places) {
-    best = smaller(best, encode_series(patterns, precision, places))
-  }
-
-  best
+  search(patterns, precision, raw_size(patterns.size, precision), Scope {})
+    else encode(patterns, precision, :raw, patterns)
 }
 
-// Whether a body with this method number and size wins among those tried for these floats: raw,
-// and what each search finds when it's asked to beat the ones before it. The first wins a tie.
+// What's worth searching. A caller narrows it where it knows that the rest can't beat its limit.
+pub data Scope { span: Span? = Span {}, has_dictionary: Bool = true }
+
+// Returns the smallest body that holds these bit patterns, if that's under `limit` bytes. The
+// earlier method wins a tie.
+pub fn search(patterns: [u64], precision: Precision, limit: Int, scope: Scope) -> Body? {
+  require patterns.size <= block_length
+  proved require packing.all_fit(patterns, precision.width())
+
+  claim if result is some(found) {
+    found.holds(patterns)
+      and found.shape().count == patterns.size
+      and found.shape().precision == precision
+  }
+
+  spec expected = winner(patterns, precision, limit, scope)
+  claim (result is not none) == (expected.1 < limit)
+  claim if result is some(found) {
+    found.method.number() == expected.0 and found.size() == expected.1
+  }
+
+  sweep = scope.span.map(span => Sweep.new(patterns, precision, span))
+
+  // Raw is only made if it wins, since its size is known.
+  by_raw = raw_size(patterns.size, precision)
+  var best = Best { body: none, size: min(by_raw, limit) }
+  if sweep is some(floats) and decimal.search(floats, precision, best.size) is some(scale) {
+    best.offer(encode(patterns, precision, :decimal(scale), scale.codes(patterns, precision)))
+  }
+
+  if scope.has_dictionary and dictionary.search(patterns, precision, best.size) is some(found) {
+    best.offer(encode(patterns, precision, :dictionary(found), found.codes(patterns)))
+  }
+
+  if sweep is some(floats) and series.search(floats, precision, best.size) is some(places) {
+    best.offer(encode_series(patterns, precision, places))
+  }
+
+  if best.body is none and by_raw < limit { return encode(patterns, precision, :raw, patterns) }
+  best.body
+}
+
+fn raw_size(count: Count, precision: Precision) -> Int { 3 + count * precision.size() }
+
+type Best { body: Body?, size: Int }
+
+fn Best.offer(edit self, take body: Body) {
+  if body.size() < @size { self = Best { size: body.size(), body } }
+}
+
+// Whether a body with this method number and size wins when nothing is left out of the search.
 pub spec fn is_best(method_number: Int, size: Int, patterns: [u64], precision: Precision) -> Bool {
+  patterns.size <= block_length
+    and packing.all_fit(patterns, precision.width())
+    and (method_number, size)
+      == winner(patterns, precision, 3 + patterns.size * precision.size(), Scope {})
+}
+
+// Returns the method number and the size that win among those tried for these floats: raw, and what
+// each search finds when it's asked to beat the limit and the ones before it. The first wins a tie.
+pub spec fn winner(patterns: [u64], precision: Precision, limit: Int, scope: Scope) -> (Int, Int) {
   opaque
 
-  if patterns.size > block_length or not packing.all_fit(patterns, precision.width()) {
-    return false
-  }
+  require patterns.size <= block_length, packing.all_fit(patterns, precision.width())
+  require Int.min_value() <= limit <= Int.max_value()
 
+  sweep = scope.span.map(span => Sweep.new(patterns, precision, span))
   by_raw = 3 + patterns.size * precision.size()
-  by_decimal = match decimal.search(patterns, precision, by_raw) {
-    some(scale) =>
-      encode(patterns, precision, :decimal(scale), scale.codes(patterns, precision)).size()
-    none => by_raw
+  by_decimal = if sweep is some(floats)
+      and decimal.search(floats, precision, min(limit, by_raw)) is some(scale) {
+    encode(patterns, precision, :decimal(scale), scale.codes(patterns, precision)).size()
+  } else {
+    by_raw
   }
 
-  by_dictionary = match dictionary.search(patterns, precision, min(by_raw, by_decimal)) {
-    some(found) => encode(patterns, precision, :dictionary(found), found.codes(patterns)).size()
-    none => by_raw
+  by_two = min(by_raw, by_decimal)
+  by_dictionary = if scope.has_dictionary
+      and dictionary.search(patterns, precision, min(limit, by_two)) is some(found) {
+    encode(patterns, precision, :dictionary(found), found.codes(patterns)).size()
+  } else {
+    by_raw
   }
 
-  by_older = min(by_raw, min(by_decimal, by_dictionary))
-  by_series = match series.search(patterns, precision, by_older) {
-    some(places) => encode_series(patterns, precision, places).size()
-    none => by_raw
+  by_three = min(by_two, by_dictionary)
+  by_series = if sweep is some(floats)
+      and series.search(floats, precision, min(limit, by_three)) is some(places) {
+    encode_series(patterns, precision, places).size()
+  } else {
+    by_raw
   }
 
-  size == min(by_older, by_series)
-    and [by_raw, by_decimal, by_dictionary, by_series].find(size) == method_number
-}
-
-fn smaller(take first: Body, take second: Body) -> Body {
-  if second.size() < first.size() { second } else { first }
+  size = min(by_three, by_series)
+  (
+    if size == by_raw { 0 } else if size == by_two { 1 } else if size == by_three { 2 } else { 3 },
+    size,
+  )
 }
 
 fn encode_series(patterns: [u64], precision: Precision, places: Places) -> Body {

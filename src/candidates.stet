@@ -5,7 +5,7 @@ must not panic
 import ./float { Precision }
 import ./layout { block_length }
 
-// Returns the commonest pattern, the commonest NaN, and the lowest and the highest float, each
+// Returns the commonest NaN, the lowest and the highest float, and the commonest pattern, each
 // once. That's the order in which they're likely to win.
 pub fn of(patterns: [u64], precision: Precision) -> List<u64> {
   require patterns.size <= block_length
@@ -20,10 +20,10 @@ pub fn of(patterns: [u64], precision: Precision) -> List<u64> {
 
   var found = List<u64>()
   for each in [
-    commonest(patterns, counts, sign, 0),
     commonest(patterns, counts, sign, infinity + 1),
     lowest,
     highest,
+    commonest(patterns, counts, sign, 0),
   ] {
     if each is some(pattern) { _ = found.push_unique(pattern) }
   }
@@ -43,21 +43,21 @@ fn running_counts(patterns: [u64]) -> List<u16> {
   claim result.size == patterns.size
 
   // A slot holds the position of its pattern's latest occurrence, or else `block_length`.
-  var slots = [u16(block_length); slot_count], counts = List.filled(patterns.size, u16(1))
+  var slots = [u16(block_length); slot_count], counts = List.filled(patterns.size, u16(0))
   for at, pattern in patterns {
-    invariant counts.size == patterns.size and every count in counts { count <= at + 1 }
+    invariant counts.size == patterns.size and every count in counts { count <= at }
 
     hash = Int(((pattern ^ (pattern >> 32)) *% 0x9e37_79b9_7f4a_7c15) >> (64 - slot_width))
     for probe in 0..block_length {
-      slot = (hash + probe) % slot_count
-      latest = Int(slots[slot])
-      if latest < at {
-        if patterns[latest] != pattern { continue }
-        counts[at] = counts[latest] + 1
-      }
+      slot = (hash + probe) & (slot_count - 1)
 
-      slots[slot] = u16(at)
-      break
+      // An empty slot leads to this float itself, so only a collision takes a branch.
+      latest = min(Int(slots[slot]), at)
+      if patterns[latest] == pattern {
+        counts[at] = counts[latest] + 1
+        slots[slot] = u16(at)
+        break
+      }
     }
   }
 

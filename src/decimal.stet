@@ -24,33 +24,45 @@ pub const parameter_size: u8 = 10
 // With -3 places, the digits count thousands.
 pub type Places = Int where -max_places <= it <= max_places
 
+// The places that a search tries.
+pub data Span { fewest: Places = -max_places, most: Places = max_places } where fewest <= most
+
 pub type Digits = Int where -max_digits <= it <= max_digits
 type Width = Int where 0 <= it <= max_width
 
 // A code is how far a value's digits are above `base`.
 pub data Scale { places: Places, base: Digits, width: Width }
 
+// What a search goes through: the floats, the places to try for them, and a guess at the best.
+pub data Sweep { values: List<F64>, span: Span, start: Places } where values.size <= block_length
+
+pub fn Sweep.new(patterns: [u64], precision: Precision, span: Span) -> Sweep {
+  require patterns.size <= block_length
+
+  claim result.values.size == patterns.size
+
+  values = search_values(patterns, precision)
+  Sweep { start: guess_places(values, precision).clamp(span.fewest, span.most), values, span }
+}
+
 // Returns the scale that gives the smallest block, if that's under `limit` bytes.
 //
 // It starts from a guess and works outward, and stops in each direction once the floats that can
 // only be exceptions from there on would cost too much. So a bad guess costs time, but no bytes.
-pub fn search(patterns: [u64], precision: Precision, limit: Int) -> Scale? {
-  require patterns.size <= block_length
-
+pub fn search(sweep: Sweep, precision: Precision, limit: Int) -> Scale? {
   claim never panics
   claim terminates
 
-  values = search_values(patterns, precision)
-  start = guess_places(values, precision)
+  Sweep { values, span, start } = sweep
   var best = Best { scale: none, size: limit }
-  for places in start..=max_places {
+  for places in start..=span.most {
     tally = best.consider(values, precision, places)
 
     // More places can only help a float whose digits were short.
     if least_size(tally.seen - tally.short, precision) >= best.size { break }
   }
 
-  for places in reverse -max_places..start {
+  for places in reverse span.fewest..start {
     tally = best.consider(values, precision, places)
 
     // Fewer places can only help a float whose digits were too long.
@@ -71,7 +83,7 @@ pub simd fn search_values(patterns: [u64], precision: Precision) -> List<F64> {
 }
 
 // Returns the median of the places that a few of the floats need.
-pub fn guess_places(values: [F64], precision: Precision) -> Places {
+fn guess_places(values: [F64], precision: Precision) -> Places {
   var guesses = List<Places>()
   for at in 0..values.size by values.size / 5 + 1 {
     if values[at].abs() > 0.0 { guesses.push(places_needed(values[at], precision)) }
@@ -101,7 +113,12 @@ fn places_needed(value: F64, precision: Precision) -> Places {
 type Best { scale: Scale?, size: Int }
 
 // How many floats are tried between looks at whether a scale can still win.
-const stride = 64
+pub const stride = 64
+
+// Most places lose at once, so the first look comes sooner.
+pub fn stride_end(seen: Count, count: Count) -> Count {
+  min(seen + if seen == 0 { stride / 4 } else { stride }, count)
+}
 
 // Tries a number of places, and returns a tally of the floats that it took to decide.
 fn Best.consider(edit self, values: [F64], precision: Precision, places: Places) -> Tally {
@@ -112,7 +129,7 @@ fn Best.consider(edit self, values: [F64], precision: Precision, places: Places)
   while tally.seen < values.size {
     decreases values.size - tally.seen
 
-    end = min(tally.seen + stride, values.size)
+    end = stride_end(tally.seen, values.size)
     tally = tally.plus(values[tally.seen..end], precision, power)
     if tally.block_size(values.size, precision) >= @size { return tally }
   }
@@ -186,7 +203,7 @@ fn Tally.block_size(self, count: Count, precision: Precision) -> Int {
 }
 
 // Returns the least that a block with this many exceptions can take.
-fn least_size(exception_count: Count, precision: Precision) -> Int {
+pub fn least_size(exception_count: Count, precision: Precision) -> Int {
   Shape { precision, count: 0, parameter_size, width: 0, exception_count }.size()
 }
 

@@ -53,6 +53,8 @@ pub fn search(patterns: [u64], precision: Precision, limit: Int) -> Dictionary? 
   claim terminates
   claim if result is some(found) { found.suits(precision) }
 
+  if is_hopeless(patterns, precision, limit) { return none }
+
   most_zeros = min(max_zero_width, precision.width() - 1)
   var ending_in = [0; max_zero_width + 1]  // How many floats end in each number of zeros.
   for done, pattern in patterns {
@@ -74,6 +76,18 @@ pub fn search(patterns: [u64], precision: Precision, limit: Int) -> Dictionary? 
   }
 
   best.dictionary
+}
+
+// Whether too few floats end in as many zeros as a block of under `limit` bytes has to drop. That's
+// so of most decimals, and is far quicker to see than how many zeros each has.
+simd fn is_hopeless(patterns: [u64], precision: Precision, limit: Int) -> Bool {
+  require patterns.size <= block_length
+
+  if patterns.is_empty() or limit <= 0 or limit > 8 * block_length { return false }
+  widest_code = 8 * limit / patterns.size
+  zeros_needed = packing.mask(max(precision.width() - max_prefix_width - widest_code, 0))
+  lacking = patterns.count(pattern => (pattern & zeros_needed) != 0)
+  lacking * (2 + precision.size()) >= limit
 }
 
 // Returns the least that a block can take, if only `kept_count` of its floats end in these zeros.

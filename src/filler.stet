@@ -27,12 +27,26 @@ pub simd fn Filler.new(pattern: u64, patterns: [u64]) -> Filler {
   claim result.gives(others(patterns, pattern), patterns)
 
   marks = patterns.map(each => if each == pattern { u64(1) } else { 0 })
-  Filler { pattern, count: marks.count(mark => mark == 1), marks }
+  Filler { pattern, count: occurrences(marks, 1), marks }
+}
+
+pub simd fn occurrences(patterns: [u64], pattern: u64) -> Size {
+  patterns.count(each => each == pattern)
 }
 
 // Returns the floats that don't have this pattern.
 pub fn others(patterns: [u64], pattern: u64) -> List<u64> {
-  patterns.filter(each => each != pattern)
+  claim result == patterns.filter(each => each != pattern)
+
+  // Each is copied whether or not it's kept, which saves an unpredictable branch.
+  var kept = List.filled(patterns.size, u64(0)), count = 0
+  for each in patterns {
+    kept[count] = each
+    count += Int(each != pattern)
+  }
+
+  kept.truncate(count)
+  kept
 }
 
 pub fn Filler.other_count(self) -> Count { @marks.size - @count }
@@ -120,5 +134,5 @@ pub fn read(edit input: Cursor, count: Count, precision: Precision) -> Filler {
   packed = input.bytes(packing.size(count, 1))
   if not packing.is_padded(packed, count, 1) { fail Impossible {} }
   marks = packing.unpack(packed, count, 1)
-  Filler { pattern, count: marks.count(mark => mark == 1), marks }
+  Filler { pattern, count: occurrences(marks, 1), marks }
 }

@@ -115,6 +115,11 @@ pub fn unpack(bytes: [u8], count: Size, width: Width) -> List<u64> {
     holds_only_one(bytes, result, packed, width)
   }
 
+  // A filler's marks come this way, and one bit never spans two bytes.
+  if width == 1 {
+    return List.filled_by(count, i => u64((bytes[i / 8] >> (i % 8)) & 1))
+  }
+
   List.filled_by(count, i => number_at(bytes, i * width, width))
 }
 

@@ -4,7 +4,7 @@
 must not panic
 
 import cursor { Cursor }
-import ./decimal { Digits, Places, Power, is_short, max_digits, max_places, to_float, to_int }
+import ./decimal { Digits, Places, Power, Sweep, is_short, max_digits, stride, to_float, to_int }
 import ./float { Precision }
 import ./layout { Count, Impossible, Shape, block_length }
 import ./packing
@@ -17,8 +17,8 @@ const max_width = 52
 
 pub const parameter_size: u8 = 18
 
-type Step = Int where -max_step <= it <= max_step
-type Width = Int where 0 <= it <= max_width
+pub type Step = Int where -max_step <= it <= max_step
+pub type Width = Int where 0 <= it <= max_width
 
 // A code is how far a step is above `least_step`. The first float has no step, so its code is how
 // far its digits are above `base`.
@@ -26,23 +26,20 @@ pub data Series { places: Places, base: Digits, least_step: Step, width: Width }
 
 // Returns the places that give the smallest block, if that's under `limit` bytes. The fewest win a
 // tie. Like the decimal search, it works outward from a guess.
-pub fn search(patterns: [u64], precision: Precision, limit: Int) -> Places? {
-  require patterns.size <= block_length
-
+pub fn search(sweep: Sweep, precision: Precision, limit: Int) -> Places? {
   claim never panics
   claim terminates
 
-  values = decimal.search_values(patterns, precision)
-  start = decimal.guess_places(values, precision)
+  Sweep { values, span, start } = sweep
   var best = Best { places: none, size: limit }
-  for places in start..=max_places {
+  for places in start..=span.most {
     tally = best.consider(values, precision, places)
 
     // More places can only help a float whose digits were short.
     if best.rules_out(tally.seen - tally.short, precision, places) { break }
   }
 
-  for places in reverse -max_places..start {
+  for places in reverse span.fewest..start {
     tally = best.consider(values, precision, places)
 
     // Fewer places can only help a float whose digits were too long.
@@ -64,11 +61,6 @@ fn Best.rules_out(self, exception_count: Count, precision: Precision, places: Pl
   not @loses_to(least.size(), places)
 }
 
-// How many floats are tried between looks at whether some places can still win. Most lose at once,
-// so the first look comes sooner.
-const stride = 64
-const first_stride = 16
-
 // Tries a number of places, and returns a tally of the floats that it took to decide.
 fn Best.consider(edit self, values: [F64], precision: Precision, places: Places) -> Tally {
   require values.size <= block_length
@@ -78,8 +70,7 @@ fn Best.consider(edit self, values: [F64], precision: Precision, places: Places)
   while tally.seen < values.size {
     decreases values.size - tally.seen
 
-    end = min(tally.seen + if tally.seen == 0 { first_stride } else { stride }, values.size)
-    tally = tally.plus(values[tally.seen..end], precision, power)
+    tally = tally.advanced(values, precision, power)
     if not @loses_to(tally.block_size(values.size, precision), places) { return tally }
   }
 
@@ -90,16 +81,30 @@ fn Best.consider(edit self, values: [F64], precision: Precision, places: Places)
   tally
 }
 
+// Stands for a float that may or may not be in the series, so no step is taken to it or over it.
+// `search_values` never gives it.
+pub const unknown = F64.infinity()
+
 // What became of some floats at one number of places.
-type Tally {
+pub data Tally {
   seen: Count = 0,
-  short: Count = 0,         // Those with few enough digits.
-  too_long: Count = 0,      // The others, apart from the NaNs.
-  exact: Count = 0,         // Those whose digits gave them back.
-  latest: F64 = F64.nan(),  // The digits of the last exact one, if there's been one.
+  short: Count = 0,        // Those with few enough digits.
+  too_long: Count = 0,     // The others, apart from the NaNs.
+  exact: Count = 0,        // Those whose digits gave them back.
+  skipped: Count = 0,      // Those that are `unknown`, which are also too long.
+  latest: Digits? = none,  // The digits of the last exact one, if there's been one.
   least_step: Step = max_step,
   greatest_step: Step = -max_step,
-} where exact <= short and short + too_long <= seen
+} where exact <= short and skipped <= too_long and short + too_long <= seen
+
+// Returns the tally after one more stride.
+pub fn Tally.advanced(self, values: [F64], precision: Precision, power: Power) -> Tally {
+  require @seen < values.size <= block_length
+
+  claim @seen < result.seen <= values.size
+
+  @plus(values[@seen..decimal.stride_end(@seen, values.size)], precision, power)
+}
 
 simd fn Tally.plus(self, values: [F64], precision: Precision, power: Power) -> Tally {
   require values.size <= stride, @seen + values.size <= block_length
@@ -116,55 +121,61 @@ simd fn Tally.plus(self, values: [F64], precision: Precision, power: Power) -> T
 inline fn Tally.plus_each(self, values: [F64], precision: Precision, power: Power) -> Tally {
   require values.size <= stride, @seen + values.size <= block_length
 
-  // The digits that came before these floats, and then each one's own, or a NaN if it has none.
-  var row = [@latest; stride + 1], exact = 0, short = 0, too_long = 0
+  var row = [0; stride], exact = 0, short = 0, too_long = 0, skipped = 0
   for at, value in values {
     digits = power.nearest_digits(value)
     is_exact = power.gives(digits, value, precision)
-    row[at + 1] = if is_exact { digits } else { F64.nan() }
+    row[at] = if is_exact { to_int(digits) } else { no_digits }
     exact += Int(is_exact)
     short += Int(is_short(digits))
     too_long += Int(digits.abs() > F64(max_digits))
+    skipped += Int(value == unknown)
   }
 
-  // This loop can't be vectorized, so it's skipped where it would change no step.
-  var latest = row[values.size]
-  if exact < values.size {
-    latest = @latest
-    if exact > 0 {
-      for at in 1..values.size + 1 {
-        latest = if row[at].is_nan() { latest } else { row[at] }
-        row[at] = latest
-      }
-    }
-  }
-
-  limit = F64(max_step)
-  var least = limit, greatest = -limit
-  for at in 0..values.size {
-    step = row[at + 1] - row[at]
-    least = min(least, if step.abs() <= limit { step } else { limit })
-    greatest = max(greatest, if step.abs() <= limit { step } else { -limit })
-  }
+  var latest = @latest, least = @least_step, greatest = @greatest_step
 
   // An exception counts as a step of zero.
-  if exact < values.size { (least, greatest) = (min(least, 0.0), max(greatest, 0.0)) }
+  if exact + skipped < values.size { (least, greatest) = (min(least, 0), max(greatest, 0)) }
+  if exact + skipped > 0 {
+    for at, found in row[..values.size] {
+      digits = Digits.of(found) else {
+        if values[at] == unknown { latest = none }
+        continue
+      }
+
+      if latest is some(before) {
+        (least, greatest) = (min(least, digits - before), max(greatest, digits - before))
+      }
+
+      latest = digits
+    }
+  }
 
   Tally {
     seen: @seen + values.size,
     short: @short + short,
     too_long: @too_long + too_long,
     exact: @exact + exact,
+    skipped: @skipped + skipped,
     latest,
-    least_step: min(@least_step, Int(least)),
-    greatest_step: max(@greatest_step, Int(greatest)),
+    least_step: least,
+    greatest_step: greatest,
   }
 }
 
+pub fn Tally.exception_count(self) -> Count { @seen - @exact - @skipped }
+
+pub fn Tally.width(self) -> Width { max(@greatest_step - @least_step, 0).bit_width() }
+
 // Returns the size of a block of `count` floats, if those still to come cost nothing more.
 fn Tally.block_size(self, count: Count, precision: Precision) -> Int {
-  width = max(@greatest_step - @least_step, 0).bit_width()
-  Shape { precision, count, parameter_size, width, exception_count: @seen - @exact }.size()
+  Shape {
+    precision,
+    count,
+    parameter_size,
+    width: @width(),
+    exception_count: @exception_count(),
+  }.size()
 }
 
 // Proposes the narrowest series with these places, and a code for each float. It's for the caller
