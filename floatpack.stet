@@ -143,6 +143,8 @@ pub fn compress<T: Value>(values: [T]) -> Compressed {
     invariant starts.size == index + 1 and starts[0] == header_size and starts[index] == bytes.size
     invariant has_blocks(bytes, patterns_of(values), T.precision, starts)
     invariant has_best_blocks(bytes, patterns_of(values), T.precision, starts)
+    invariant has_version(bytes, version, starts)
+      and (version == 1) == has_version(bytes, 1, starts)
     invariant has_reports(
       bytes,
       blocks,
@@ -164,7 +166,18 @@ pub fn compress<T: Value>(values: [T]) -> Compressed {
   }
 
   // Only bytes that need a later version are kept from the releases before it.
+  spec unmarked = bytes
   bytes[2] = version
+  proof same_blocks(unmarked, bytes, starts)
+  prove has_best_blocks(bytes, patterns_of(values), T.precision, starts)
+  proof same_floats(unmarked, bytes, patterns_of(values), T.precision, starts)
+  proof same_reports(
+    unmarked,
+    bytes,
+    Report { precision: T.precision, blocks },
+    values.size,
+    starts,
+  )
   Compressed { bytes, report: Report { precision: T.precision, blocks } }
 }
 
@@ -220,6 +233,7 @@ pub fn decompress<T: Value>(bytes: [u8]) -> List<T> fails Error {
     invariant input.rest == bytes[seen[index]..]
     invariant values.size == floats_before(index, header.count)
     invariant has_blocks(bytes, patterns_of(values), T.precision, seen)
+    invariant has_version(bytes, header.version, seen)
     invariant every original: List<u64> {
       every starts: List<Int> {
         if has_stream(bytes, original, T.precision, starts) {
@@ -291,6 +305,7 @@ pub fn inspect(bytes: [u8]) -> Report fails Error {
     invariant seen.size == index + 1 and seen[0] == header_size and 0 <= seen[index] <= bytes.size
     invariant input.rest == bytes[seen[index]..]
     invariant has_reports(bytes, blocks, header, seen)
+    invariant has_version(bytes, header.version, seen)
     invariant every report: Report {
       every count: Size {
         every starts: List<Int> {

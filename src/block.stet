@@ -49,10 +49,12 @@ pub spec fn is_best(first_byte: Int, size: Int, patterns: [u64], precision: Prec
 
 // Returns the smallest block that has a filler, if that's smaller than the best that has none. The
 // lower pattern wins a tie.
-fn search(patterns: [u64], precision: Precision, size_alone: Int) -> Block? {
+fn search(patterns: [u64], precision: Precision, size_alone: Size) -> Block? {
   require patterns.size <= block_length
   proved require packing.all_fit(patterns, precision.width())
 
+  claim never panics
+  claim terminates
   claim if result is some(found) {
     found.holds(patterns)
       and found.count() == patterns.size
@@ -61,12 +63,42 @@ fn search(patterns: [u64], precision: Precision, size_alone: Int) -> Block? {
       and found.size() < size_alone
   }
 
+  // Its filler stands for each float that has that pattern, so none is left in the body.
+  claim if result is some(found) and found.filler is some(filler) {
+    filler.count == patterns.count(each => each == filler.pattern)
+  }
+
+  // It's no larger than any that the other floats' searches found.
+  claim every call in bodies.search.calls {
+    if call.result is some(some(body)) {
+      result is some(found) and found.body.size() <= body.size()
+    }
+  }
+
   tried = candidates.of(patterns, precision)
   filler_size = fillers.size(patterns.size, precision)
   span = survey.span(patterns, tried, precision, size_alone - filler_size)
 
   var best: Block? = none
   for pattern in tried {
+    invariant if best is some(found) {
+      found.holds(patterns)
+        and found.count() == patterns.size
+        and found.precision() == precision
+        and found.filler is not none
+        and found.size() < size_alone
+    }
+
+    invariant if best is some(found) and found.filler is some(filler) {
+      filler.count == patterns.count(each => each == filler.pattern)
+    }
+
+    invariant every call in bodies.search.calls {
+      if call.result is some(some(body)) {
+        best is some(found) and found.body.size() <= body.size()
+      }
+    }
+
     limit = match best {
       some(found) => found.size() + Int(found.filler is some(filler) and pattern < filler.pattern)
       none => size_alone

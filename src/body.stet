@@ -51,6 +51,8 @@ pub fn search(patterns: [u64], precision: Precision, limit: Int, scope: Scope) -
   require patterns.size <= block_length
   proved require packing.all_fit(patterns, precision.width())
 
+  claim never panics
+  claim terminates
   claim if result is some(found) {
     found.holds(patterns)
       and found.shape().count == patterns.size

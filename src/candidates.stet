@@ -4,6 +4,7 @@ must not panic
 
 import ./float { Precision }
 import ./layout { block_length }
+import ./packing
 
 // Returns the commonest NaN, the lowest and the highest float, and the commonest pattern, each
 // once. That's the order in which they're likely to win.
@@ -12,10 +13,16 @@ pub fn of(patterns: [u64], precision: Precision) -> List<u64> {
 
   claim never panics
   claim terminates
+  claim if packing.all_fit(patterns, precision.width()) {
+    packing.all_fit(result, precision.width())
+  }
 
   counts = running_counts(patterns)
-  sign = precision.pattern(-0.0)
-  infinity = precision.pattern(F64.infinity())
+  (sign, infinity): (u64, u64) = match precision {
+    :single => (0x8000_0000, 0x7f80_0000)
+    :double => (0x8000_0000_0000_0000, 0x7ff0_0000_0000_0000)
+  }
+
   (lowest, highest) = ends(patterns, sign, infinity)
 
   var found = List<u64>()
@@ -25,6 +32,10 @@ pub fn of(patterns: [u64], precision: Precision) -> List<u64> {
     highest,
     commonest(patterns, counts, sign, 0),
   ] {
+    invariant if packing.all_fit(patterns, precision.width()) {
+      packing.all_fit(found, precision.width())
+    }
+
     if each is some(pattern) { _ = found.push_unique(pattern) }
   }
 
@@ -64,17 +75,26 @@ fn running_counts(patterns: [u64]) -> List<u16> {
   counts
 }
 
-// Returns the commonest pattern that's at least `least` without its sign. The lower wins a tie.
+// Returns the commonest pattern whose magnitude is at least `least`. The lower wins a tie.
 simd fn commonest(patterns: [u64], counts: [u16], sign: u64, least: u64) -> u64? {
   require counts.size == patterns.size
 
+  claim if result is some(found) { patterns.has(found) }
+
   var most = u16(0), lowest = u64.max_value()
   for at, pattern in patterns {
+    invariant most == 0 or any i in 0..at { (patterns[i] & ~sign) >= least and counts[i] == most }
+
     most = max(most, if (pattern & ~sign) >= least { counts[at] } else { 0 })
   }
 
   if most == 0 { return none }
   for at, pattern in patterns {
+    invariant lowest == u64.max_value() or patterns.has(lowest)
+    invariant every i in 0..at {
+      if (patterns[i] & ~sign) >= least and counts[i] == most { lowest <= patterns[i] }
+    }
+
     is_commonest = ((pattern & ~sign) >= least) & (counts[at] == most)
     lowest = min(lowest, if is_commonest { pattern } else { u64.max_value() })
   }
@@ -84,13 +104,20 @@ simd fn commonest(patterns: [u64], counts: [u16], sign: u64, least: u64) -> u64?
 
 // Returns the patterns of the lowest and the highest floats that aren't NaNs.
 simd fn ends(patterns: [u64], sign: u64, infinity: u64) -> (u64?, u64?) {
+  require infinity < sign <= 1 << 63
+
+  claim if result.0 is some(found) { found <= sign + infinity }
+  claim if result.1 is some(found) { found <= sign + infinity }
+
   var lowest = Int.max_value(), highest = Int.min_value()
   for pattern in patterns {
+    invariant lowest >= -1 - infinity and highest <= infinity
+
     // Ranks are in the floats' order, with -0.0 at -1 and 0.0 at 0.
-    magnitude = pattern & ~sign
-    rank = Int.wrap(if pattern == magnitude { magnitude } else { ~magnitude })
-    lowest = min(lowest, if magnitude <= infinity { rank } else { Int.max_value() })
-    highest = max(highest, if magnitude <= infinity { rank } else { Int.min_value() })
+    magnitude = Int(pattern & (sign - 1))
+    rank = if pattern < sign { magnitude } else { -1 - magnitude }
+    lowest = min(lowest, if magnitude <= Int(infinity) { rank } else { Int.max_value() })
+    highest = max(highest, if magnitude <= Int(infinity) { rank } else { Int.min_value() })
   }
 
   if lowest > highest { return (none, none) }
@@ -98,5 +125,7 @@ simd fn ends(patterns: [u64], sign: u64, infinity: u64) -> (u64?, u64?) {
 }
 
 fn pattern_at(rank: Int, sign: u64) -> u64 {
-  if rank >= 0 { u64(rank) } else { u64(~rank) | sign }
+  require sign <= 1 << 63
+
+  if rank >= 0 { u64(rank) } else { sign + u64(-1 - rank) }
 }

@@ -2,6 +2,8 @@
 
 must not panic
 
+part proofs/filler
+
 import cursor { Cursor }
 import ./float { Precision }
 import ./layout { Count, Impossible, block_length }
@@ -24,19 +26,31 @@ pub simd fn Filler.new(pattern: u64, patterns: [u64]) -> Filler {
   require patterns.size <= block_length
 
   claim result.pattern == pattern and result.count == patterns.count(each => each == pattern)
+  claim result.other_count() == others(patterns, pattern).size
   claim result.gives(others(patterns, pattern), patterns)
 
   marks = patterns.map(each => if each == pattern { u64(1) } else { 0 })
+  prove every at in 0..patterns.size {
+    patterns[at] == pattern
+      or patterns.filter(each => each != pattern).get(at - marks_in(marks[..at])) == patterns[at]
+  } by {
+    finds_other(patterns, pattern, marks, at)
+  }
+
   Filler { pattern, count: occurrences(marks, 1), marks }
 }
 
+// Returns how many of the numbers are this one.
 pub simd fn occurrences(patterns: [u64], pattern: u64) -> Size {
+  claim result == patterns.count(each => each == pattern) and result <= patterns.size
+
   patterns.count(each => each == pattern)
 }
 
 // Returns the floats that don't have this pattern.
 pub fn others(patterns: [u64], pattern: u64) -> List<u64> {
   claim result == patterns.filter(each => each != pattern)
+  claim result.size <= patterns.size
 
   // Each is copied whether or not it's kept, which saves an unpredictable branch.
   var kept = List.filled(patterns.size, u64(0)), count = 0

@@ -3,6 +3,8 @@
 
 must not panic
 
+part proofs/series
+
 import cursor { Cursor }
 import ./decimal { Digits, Places, Power, Sweep, is_short, max_digits, stride, to_float, to_int }
 import ./float { Precision }
@@ -128,7 +130,7 @@ inline fn Tally.plus_each(self, values: [F64], precision: Precision, power: Powe
     row[at] = if is_exact { to_int(digits) } else { no_digits }
     exact += Int(is_exact)
     short += Int(is_short(digits))
-    too_long += Int(digits.abs() > F64(max_digits))
+    too_long += Int((digits.abs() > F64(max_digits)) | (value == unknown))
     skipped += Int(value == unknown)
   }
 
@@ -181,10 +183,14 @@ fn Tally.block_size(self, count: Count, precision: Precision) -> Int {
 // Proposes the narrowest series with these places, and a code for each float. It's for the caller
 // to check that they give the floats back.
 pub fn propose(patterns: [u64], precision: Precision, places: Places) -> (Series, List<u64>) {
+  require patterns.size <= block_length
+
   claim result.1.size == patterns.size and packing.all_fit(result.1, result.0.width)
   claim result.0.gives_short_digits(result.1)
 
-  through(carried(exact_digits(patterns, precision, places)), places)
+  var all = exact_digits(patterns, precision, places)
+  carry(edit all)
+  through(all, places)
 }
 
 // Stands for a float that doesn't convert.
@@ -201,16 +207,14 @@ simd fn exact_digits(patterns: [u64], precision: Precision, places: Places) -> L
 }
 
 // Gives each float that has no digits the ones before it, or else the first that there are.
-fn carried(take all: List<Int>) -> List<Int> {
-  claim result.size == (old all).size and every digits in result { digits.abs() <= max_digits }
+fn carry(edit all: [Int]) {
+  claim every digits in all { digits.abs() <= max_digits }
 
   var latest = all.first_where(digits => -max_digits <= digits <= max_digits) else 0
   for edit digits in all {
     if -max_digits <= digits <= max_digits { latest = digits }
     digits = latest
   }
-
-  all
 }
 
 // Returns the narrowest series that goes through these digits, and its codes.
@@ -222,15 +226,29 @@ simd fn through(all: [Int], places: Places) -> (Series, List<u64>) {
 
   var least_step = max_step, greatest_step = -max_step
   for at in 1..all.size {
+    invariant -max_step <= least_step <= max_step and -max_step <= greatest_step <= max_step
+    invariant every i in 1..at { least_step <= all[i] - all[i - 1] <= greatest_step }
+
     least_step = min(least_step, all[at] - all[at - 1])
     greatest_step = max(greatest_step, all[at] - all[at - 1])
   }
 
   var codes = List.filled(all.size, u64(0))
-  for at in 1..all.size { codes[at] = u64(all[at] - all[at - 1] - least_step) }
+  for at in 1..all.size {
+    invariant codes.size == all.size and every i, code in codes {
+      code == if 1 <= i < at { all[i] - all[i - 1] - least_step } else { 0 }
+    }
+
+    codes[at] = u64(all[at] - all[at - 1] - least_step)
+  }
 
   width = max(greatest_step - least_step, 0).bit_width()
-  (Series { places, base: all.first() else 0, least_step, width }, codes)
+  series = Series { places, base: all.first() else 0, least_step, width }
+  prove every at in 0..all.size { series.reach(codes[..at + 1]) == all[at] } by {
+    retraces(series, all, codes, at)
+  }
+
+  (series, codes)
 }
 
 // Returns the digits that the last of these codes reaches.
@@ -269,9 +287,17 @@ pub simd fn Series.patterns(self, codes: [u64], precision: Precision) -> List<u6
 // The sums only wrap for codes that `allows` refuses.
 fn Series.digits(self, codes: [u64]) -> List<Int> {
   claim result.size == codes.size
+  claim if packing.all_fit(codes, @width) and @gives_short_digits(codes) {
+    every at, digits in result { digits == @reach(codes[..at + 1]) }
+  }
 
   var all = List.filled(codes.size, 0), digits = @base - @least_step
   for at, code in codes {
+    invariant all.size == codes.size
+    invariant if packing.all_fit(codes, @width) and @gives_short_digits(codes) {
+      digits == @reach(codes[..at]) and every i in 0..at { all[i] == @reach(codes[..i + 1]) }
+    }
+
     digits +%= @least_step +% Int.wrap(code)
     all[at] = digits
   }

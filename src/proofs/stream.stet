@@ -36,3 +36,70 @@ proof fn next_report(bytes: [u8], header: Header, index: Size, rest: [u8]) {
     }
   }
 }
+
+// Changing the version leaves each block as it was.
+
+spec fn differ_in_version(before: [u8], after: [u8], starts: [Int]) -> Bool {
+  before.size > 4
+    and after == before.with_item_at(2, after.get(2) else 0)
+    and 1 <= after[2] <= 2
+    and has_version(before, after[2], starts)
+}
+
+proof fn blocks_follow_header(starts: [Int], i: Int) {
+  require 0 <= i < starts.size, every k in 0..starts.size - 1 { starts[k] <= starts[k + 1] }
+  decreases i
+
+  claim starts[0] <= starts[i]
+
+  if i > 0 { blocks_follow_header(starts, i - 1) }
+}
+
+proof fn same_blocks(before: [u8], after: [u8], starts: [Int]) {
+  require differ_in_version(before, after, starts), starts.size > 0, starts[0] > 4
+  require every i in 0..starts.size - 1 { starts[i] <= starts[i + 1] <= before.size }
+
+  claim every i in 0..starts.size - 1 {
+    starts[i] > 4
+      and after[starts[i]] == before[starts[i]]
+      and after[starts[i]..starts[i + 1]] == before[starts[i]..starts[i + 1]]
+  } by {
+    blocks_follow_header(starts, i)
+  }
+}
+
+proof fn same_floats(
+  before: [u8],
+  after: [u8],
+  patterns: [u64],
+  precision: Precision,
+  starts: [Int],
+) {
+  require differ_in_version(before, after, starts)
+  require starts.size == patterns.size.ceil_div(block_length) + 1
+  require starts[starts.size - 1] == before.size
+  require has_header(before, precision, patterns.size, starts[0])
+  require has_blocks(before, patterns, precision, starts)
+
+  claim is_stream(after, patterns, precision, starts)
+  claim has_version(after, 1, starts) == has_version(before, 1, starts)
+
+  same_blocks(before, after, starts)
+}
+
+proof fn same_reports(before: [u8], after: [u8], report: Report, count: Size, starts: [Int]) {
+  require differ_in_version(before, after, starts)
+  require starts.size == count.ceil_div(block_length) + 1
+  require starts[starts.size - 1] == before.size
+  require has_header(before, report.precision, count, starts[0])
+  require has_reports(
+    before,
+    report.blocks,
+    Header { version: 1, precision: report.precision, count },
+    starts,
+  )
+
+  claim report.describes(after, count, starts)
+
+  same_blocks(before, after, starts)
+}
