@@ -388,8 +388,9 @@ fn read_header(edit input: Cursor) -> Header fails Error {
   }
 
   {
-    if input.bytes(signature.size) != signature { fail Error.unknown_format }
-    version = Version.of(input.u8()) else fail Error.unknown_format
+    start = input.bytes(signature.size + 1)
+    if start[..signature.size] != signature { fail Error.unknown_format }
+    version = Version.of(start[signature.size]) else fail Error.unknown_format
     precision: Precision = match input.u8() {
       4 => :single
       8 => :double

@@ -100,6 +100,7 @@ test "bytes that are cut short anywhere, or go on too long, are refused" {
 
 test "an impossible header is refused" {
   expect inspect("hello") fails :unknown_format
+  expect inspect("he") fails :truncated
   expect inspect(['F', 'P', 0, 8, 0]) fails :unknown_format
   expect inspect(['F', 'P', 3, 8, 0]) fails :unknown_format
   expect inspect(['F', 'P', 1, 2, 0]) fails :unknown_format
