@@ -2,7 +2,7 @@
 // The model is written from FORMAT.md and NOTES.md, and calls none of the package's code.
 
 import floatpack
-import random
+import random { Rng }
 import ./columns { Source, Sources, mixture, pattern_of }
 
 fn block_size(count: Int, parameters: Int, width: Int, exceptions: Int, float_width: Int) -> Int {
@@ -295,21 +295,17 @@ test "of two fillers that give the same size, the lower pattern wins" {
   }
 }
 
-// Fillers win, lose and tie by a byte or two here, and the rare ones matter as much as the common.
-test "a few repeats of a few floats take the filler that the model does" (
-  sources: Sources,
-  seed: u16,
-) {
-  var rng = random.new(seed)
+// Checks a block in which a few floats have each been put in up to `most_repeats` places.
+fn check_with_repeats(sources: [Source], count: Size, most_repeats: Int, edit rng: Rng) {
   for float_width in [32, 64] {
     odd = [F64.nan(), -0.0, 0.0, F64.infinity(), -F64.infinity(), -9999.0, 1e9].map(
       value => pattern_of(value, float_width)
     )
-    var patterns = mixture(sources, 1 + rng.below(60), float_width, edit rng)
+    var patterns = mixture(sources, count, float_width, edit rng)
     pool = odd + [odd[0] + 1, odd[0] | odd[1]] + patterns.first_items(3)
     for _ in 0..1 + rng.below(3) {
       repeated = pool[rng.below(pool.size)]
-      for _ in 0..1 + rng.below(5) { patterns[rng.below(patterns.size)] = repeated }
+      for _ in 0..1 + rng.below(most_repeats) { patterns[rng.below(patterns.size)] = repeated }
     }
 
     if float_width == 32 {
@@ -317,5 +313,26 @@ test "a few repeats of a few floats take the filler that the model does" (
     } else {
       check(patterns, patterns, 64)
     }
+  }
+}
+
+// Fillers win, lose and tie by a byte or two here, and the rare ones matter as much as the common.
+test "a few repeats of a few floats take the filler that the model does" (
+  sources: Sources,
+  seed: u16,
+) {
+  var rng = random.new(seed)
+  check_with_repeats(sources, 1 + rng.below(60), 5, edit rng)
+}
+
+// These are long enough for the package to skip most of its searches, and have about as many
+// repeats as pay for a filler's marks.
+test "long blocks with rare repeats take the filler that the model does" {
+  set_time_limit(120s)
+  var rng = random.new(1)
+  source =
+    each(Source.decimals(1, 2), :series(2, 6, 0), :series(3, 5, 3), :few_bits(4), :bell_curve(0))
+  for most_repeats in [1, 2, 8, 8, 16, 16] {
+    check_with_repeats([source], 300 + rng.below(300), most_repeats, edit rng)
   }
 }
