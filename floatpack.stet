@@ -168,8 +168,6 @@ pub fn compress<T: Value>(values: [T]) -> Compressed {
   // Only bytes that need a later version are kept from the releases before it.
   spec unmarked = bytes
   bytes[2] = version
-  proof same_blocks(unmarked, bytes, starts)
-  prove has_best_blocks(bytes, patterns_of(values), T.precision, starts)
   proof same_floats(unmarked, bytes, patterns_of(values), T.precision, starts)
   proof same_reports(
     unmarked,

@@ -39,12 +39,12 @@ pub spec fn is_best(first_byte: Int, size: Int, patterns: [u64], precision: Prec
     return false
   }
 
-  alone = bodies.smallest(patterns, precision)
-  bodies.is_best(alone.method.number(), alone.size(), patterns, precision)
-    and match search(patterns, precision, alone.size()) {
-      some(filled) => first_byte == 4 and size == filled.size() and size < alone.size()
-      none => first_byte == alone.method.number() and size == alone.size()
-    }
+  by_raw = 3 + patterns.size * precision.size()
+  (method_number, size_alone) = bodies.winner(patterns, precision, by_raw, Scope {})
+  0 <= size_alone <= by_raw and match search(patterns, precision, size_alone) {
+    some(filled) => first_byte == 4 and size == filled.size() and size < size_alone
+    none => first_byte == method_number and size == size_alone
+  }
 }
 
 // Returns the smallest block that has a filler, if that's smaller than the best that has none. The
@@ -53,8 +53,6 @@ fn search(patterns: [u64], precision: Precision, size_alone: Size) -> Block? {
   require patterns.size <= block_length
   proved require packing.all_fit(patterns, precision.width())
 
-  claim never panics
-  claim terminates
   claim if result is some(found) {
     found.holds(patterns)
       and found.count() == patterns.size

@@ -36,7 +36,8 @@ pub fn smallest(patterns: [u64], precision: Precision) -> Body {
 
   // It's no larger than any body that was made on the way.
   claim every call in encode.calls { call.result is some(tried) and result.size() <= tried.size() }
-  claim is_best(result.method.number(), result.size(), patterns, precision)
+  spec expected = winner(patterns, precision, 3 + patterns.size * precision.size(), Scope {})
+  claim result.method.number() == expected.0 and result.size() == expected.1
 
   search(patterns, precision, raw_size(patterns.size, precision), Scope {})
     else encode(patterns, precision, :raw, patterns)
@@ -51,8 +52,6 @@ pub fn search(patterns: [u64], precision: Precision, limit: Int, scope: Scope) -
   require patterns.size <= block_length
   proved require packing.all_fit(patterns, precision.width())
 
-  claim never panics
-  claim terminates
   claim if result is some(found) {
     found.holds(patterns)
       and found.shape().count == patterns.size
@@ -65,7 +64,7 @@ pub fn search(patterns: [u64], precision: Precision, limit: Int, scope: Scope) -
     found.method.number() == expected.0 and found.size() == expected.1
   }
 
-  sweep = scope.span.map(span => Sweep.new(patterns, precision, span))
+  sweep: Sweep? = if scope.span is some(span) { Sweep.new(patterns, precision, span) } else { none }
 
   // Raw is only made if it wins, since its size is known.
   by_raw = raw_size(patterns.size, precision)
@@ -94,14 +93,6 @@ fn Best.offer(edit self, take body: Body) {
   if body.size() < @size { self = Best { size: body.size(), body } }
 }
 
-// Whether a body with this method number and size wins when nothing is left out of the search.
-pub spec fn is_best(method_number: Int, size: Int, patterns: [u64], precision: Precision) -> Bool {
-  patterns.size <= block_length
-    and packing.all_fit(patterns, precision.width())
-    and (method_number, size)
-      == winner(patterns, precision, 3 + patterns.size * precision.size(), Scope {})
-}
-
 // Returns the method number and the size that win among those tried for these floats: raw, and what
 // each search finds when it's asked to beat the limit and the ones before it. The first wins a tie.
 pub spec fn winner(patterns: [u64], precision: Precision, limit: Int, scope: Scope) -> (Int, Int) {
@@ -110,10 +101,10 @@ pub spec fn winner(patterns: [u64], precision: Precision, limit: Int, scope: Sco
   require patterns.size <= block_length, packing.all_fit(patterns, precision.width())
   require Int.min_value() <= limit <= Int.max_value()
 
-  sweep = scope.span.map(span => Sweep.new(patterns, precision, span))
   by_raw = 3 + patterns.size * precision.size()
-  by_decimal = if sweep is some(floats)
-      and decimal.search(floats, precision, min(limit, by_raw)) is some(scale) {
+  by_decimal = if scope.span is some(span)
+      and decimal.search(Sweep.new(patterns, precision, span), precision, min(limit, by_raw))
+        is some(scale) {
     encode(patterns, precision, :decimal(scale), scale.codes(patterns, precision)).size()
   } else {
     by_raw
@@ -128,8 +119,9 @@ pub spec fn winner(patterns: [u64], precision: Precision, limit: Int, scope: Sco
   }
 
   by_three = min(by_two, by_dictionary)
-  by_series = if sweep is some(floats)
-      and series.search(floats, precision, min(limit, by_three)) is some(places) {
+  by_series = if scope.span is some(span)
+      and series.search(Sweep.new(patterns, precision, span), precision, min(limit, by_three))
+        is some(places) {
     encode_series(patterns, precision, places).size()
   } else {
     by_raw

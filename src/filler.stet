@@ -49,6 +49,8 @@ pub simd fn occurrences(patterns: [u64], pattern: u64) -> Size {
 
 // Returns the floats that don't have this pattern.
 pub fn others(patterns: [u64], pattern: u64) -> List<u64> {
+  require patterns.size <= block_length
+
   claim result == patterns.filter(each => each != pattern)
   claim result.size <= patterns.size
 

@@ -6,13 +6,15 @@ import cursor { Cursor }
 import ./decimal { Scale }
 import ./dictionary { Dictionary }
 import ./float { Precision }
-import ./layout { Impossible }
+import ./layout { Impossible, block_length }
 import ./packing { Width }
 import ./series { Series }
 
 pub type Method = raw | decimal(Scale) | dictionary(Dictionary) | series(Series)
 
 pub fn Method.patterns(self, codes: [u64], precision: Precision) -> List<u64> {
+  require codes.size <= block_length
+
   match self {
     :raw => codes
     :decimal(scale) => scale.patterns(codes, precision)

@@ -219,6 +219,7 @@ fn carry(edit all: [Int]) {
 
 // Returns the narrowest series that goes through these digits, and its codes.
 simd fn through(all: [Int], places: Places) -> (Series, List<u64>) {
+  require all.size <= block_length
   proved require every digits in all { digits.abs() <= max_digits }
 
   claim result.1.size == all.size and packing.all_fit(result.1, result.0.width)
@@ -280,12 +281,16 @@ pub fn Series.allows(self, codes: [u64]) -> Bool {
 }
 
 pub simd fn Series.patterns(self, codes: [u64], precision: Precision) -> List<u64> {
+  require codes.size <= block_length
+
   power = Power.new(@places)
   @digits(codes).map(digits => precision.pattern(power.value(to_float(digits))))
 }
 
 // The sums only wrap for codes that `allows` refuses.
 fn Series.digits(self, codes: [u64]) -> List<Int> {
+  require codes.size <= block_length
+
   claim result.size == codes.size
   claim if packing.all_fit(codes, @width) and @gives_short_digits(codes) {
     every at, digits in result { digits == @reach(codes[..at + 1]) }

@@ -80,8 +80,10 @@ proof fn same_floats(
   require starts[starts.size - 1] == before.size
   require has_header(before, precision, patterns.size, starts[0])
   require has_blocks(before, patterns, precision, starts)
+  require has_best_blocks(before, patterns, precision, starts)
 
   claim is_stream(after, patterns, precision, starts)
+  claim has_best_blocks(after, patterns, precision, starts)
   claim has_version(after, 1, starts) == has_version(before, 1, starts)
 
   same_blocks(before, after, starts)
