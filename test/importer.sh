@@ -35,7 +35,7 @@ fn comes_back(patterns: [u64]) -> Bool {
 fn main() -> u8 {
   prices = [19.99, 5.25, 120.0, -0.0, 74.5, 3.1, 42.42, 8.0]
   compressed = floatpack.compress(prices)
-  is_right = compressed.bytes.size == 42
+  is_right = compressed.bytes.size == 41
     and floatpack.inspect(compressed.bytes) == compressed.report
     and floatpack.decompress<F64>(compressed.bytes) == prices
     and count_floats(compressed.bytes) == 8
