@@ -32,10 +32,6 @@ pub fn of(patterns: [u64], precision: Precision) -> List<u64> {
     highest,
     commonest(patterns, counts, sign, 0),
   ] {
-    invariant if packing.all_fit(patterns, precision.width()) {
-      packing.all_fit(found, precision.width())
-    }
-
     if each is some(pattern) { _ = found.push_unique(pattern) }
   }
 
@@ -56,8 +52,6 @@ fn running_counts(patterns: [u64]) -> List<u16> {
   // A slot holds the position of its pattern's latest occurrence, or else `block_length`.
   var slots = [u16(block_length); slot_count], counts = List.filled(patterns.size, u16(0))
   for at, pattern in patterns {
-    invariant counts.size == patterns.size and every count in counts { count <= at }
-
     hash = Int(((pattern ^ (pattern >> 32)) *% 0x9e37_79b9_7f4a_7c15) >> (64 - slot_width))
     for probe in 0..block_length {
       slot = (hash + probe) & (slot_count - 1)

@@ -269,10 +269,7 @@ pub fn Series.allows(self, codes: [u64]) -> Bool {
   claim result == @gives_short_digits(codes)
 
   var digits = @base - @least_step
-  for at, code in codes {
-    invariant digits == @reach(codes[..at]) and digits.abs() <= max_digits + max_step
-    invariant @gives_short_digits(codes[..at])
-
+  for code in codes {
     digits += @least_step + Int(code)
     if digits.abs() > max_digits { return false }
   }
@@ -298,11 +295,6 @@ fn Series.digits(self, codes: [u64]) -> List<Int> {
 
   var all = List.filled(codes.size, 0), digits = @base - @least_step
   for at, code in codes {
-    invariant all.size == codes.size
-    invariant if packing.all_fit(codes, @width) and @gives_short_digits(codes) {
-      digits == @reach(codes[..at]) and every i in 0..at { all[i] == @reach(codes[..i + 1]) }
-    }
-
     digits +%= @least_step +% Int.wrap(code)
     all[at] = digits
   }

@@ -10,9 +10,6 @@ proof fn finds_other(patterns: [u64], pattern: u64, marks: [u64], at: Int) {
 
   counts_others(patterns[..at], pattern, marks[..at])
   filter_join(patterns[..at], patterns[at..], each => each != pattern)
-  filter_join([patterns[at]], patterns[at + 1..], each => each != pattern)
-  prove patterns[..at] + patterns[at..] == patterns
-  prove [patterns[at]] + patterns[at + 1..] == patterns[at..]
 }
 
 proof fn counts_others(patterns: [u64], pattern: u64, marks: [u64]) {

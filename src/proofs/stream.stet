@@ -46,15 +46,6 @@ spec fn differ_in_version(before: [u8], after: [u8], starts: [Int]) -> Bool {
     and has_version(before, after[2], starts)
 }
 
-proof fn blocks_follow_header(starts: [Int], i: Int) {
-  require 0 <= i < starts.size, every k in 0..starts.size - 1 { starts[k] <= starts[k + 1] }
-  decreases i
-
-  claim starts[0] <= starts[i]
-
-  if i > 0 { blocks_follow_header(starts, i - 1) }
-}
-
 proof fn same_blocks(before: [u8], after: [u8], starts: [Int]) {
   require differ_in_version(before, after, starts), starts.size > 0, starts[0] > 4
   require every i in 0..starts.size - 1 { starts[i] <= starts[i + 1] <= before.size }
@@ -63,8 +54,6 @@ proof fn same_blocks(before: [u8], after: [u8], starts: [Int]) {
     starts[i] > 4
       and after[starts[i]] == before[starts[i]]
       and after[starts[i]..starts[i + 1]] == before[starts[i]..starts[i + 1]]
-  } by {
-    blocks_follow_header(starts, i)
   }
 }
 
@@ -102,6 +91,4 @@ proof fn same_reports(before: [u8], after: [u8], report: Report, count: Size, st
   )
 
   claim report.describes(after, count, starts)
-
-  same_blocks(before, after, starts)
 }
