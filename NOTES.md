@@ -34,7 +34,8 @@ None.
   commonest NaN, and its lowest and highest floats. Those count the infinities but not NaNs, and
   -0.0 is below 0.0. Of patterns that are equally common, it tries the lower as an unsigned number.
 - A block with a filler takes at most what its other floats would take alone, plus a bit for each
-  float, rounded up to bytes, plus 12 bytes.
+  float, rounded up to bytes, plus 12 bytes. "Alone" means by the smallest of the four methods, with
+  no second filler.
 - A report's count and size include the fillers. Its method, bits and exceptions describe the other
   floats, and are raw with no exceptions if there are none.
 - The printed line shows a filler as a float of the block's precision. Negative zero is `-0`, and

@@ -1,6 +1,6 @@
 # floatpack
-Shrinks arrays of floats that began as short decimals, such as prices and measurements, and gives
-every float back bit for bit.
+Shrinks arrays of floats that began as short decimals, such as prices, timestamps and measurements
+with gaps, and gives every float back bit for bit.
 
 Add it with `stet add PATH/TO/THIS/FOLDER local/floatpack`, and then:
 
@@ -11,7 +11,7 @@ fn main() {
   prices = [19.99, 5.25, 120.0, -0.0, 74.5, 3.1, 42.42, 8.0]
   compressed = floatpack.compress(prices)
   for block in compressed.report.blocks { Console.print("{block}") }
-  // 8 floats in 37 bytes: integers times 1e-2, 14 bits each, 1 exception
+  // 8 floats in 36 bytes: integers times 1e-2, 14 bits each, 0 exceptions, filler -0 for 1 float
 
   restored = floatpack.decompress<F64>(compressed.bytes)
   Console.print("{restored[0]}")  // 19.99
@@ -20,7 +20,7 @@ fn main() {
 
 | Call | What it does |
 |-|-|
-| `compress(values)` | Returns the `bytes`, and a `report` of each block's method, size and exceptions. It can't fail. |
+| `compress(values)` | Returns the `bytes`, and a `report` of each block's method, size, exceptions and filler. It can't fail. |
 | `decompress<T>(bytes)` | Returns the floats. It fails if the bytes are cut short or break a rule in FORMAT.md, or if a T would change them. |
 | `inspect(bytes)` | Returns the report for bytes that were stored earlier. |
 
@@ -36,6 +36,10 @@ Stet refuses `must not panic` in a file that calls this package, since it doesn'
 claims for that line. Write `must only panic explicitly`, and put `claim never panics` on the
 function that makes the call. That does cover the package, as test/importer.sh shows.
 
+Bytes that were stored before there were series and fillers are still read. An array either takes
+fewer bytes than it did then, or gives the very same bytes. If it takes fewer, a release from before
+then refuses it as being from a later version.
+
 demo/main.stet is a longer example, and FORMAT.md describes the bytes.
 
 ## Methods
@@ -43,39 +47,53 @@ Each block of 1,024 floats takes the smallest of these. The floats that its meth
 listed whole, as exceptions.
 
 - **Decimal:** integers of up to 15 digits, times one power of ten from 1e-22 to 1e22.
+- **Series:** the same integers, stored as the step from each to the next.
 - **Dictionary:** up to 16 common runs of leading bits, and then each float's other bits, without
   the zeros that they end in.
 - **Raw:** the floats as they are.
+
+A block may also have one **filler,** such as NaN or -9999. That's a bit pattern which is stored
+once, with a bit for each float to mark where it occurs, and the other floats take a method as if it
+weren't there. A block tries its commonest pattern, its commonest NaN, and its lowest and highest
+floats. Its report's `filler` has the pattern and how many floats it stands for. The report's count
+and size include those, and its method, bits and exceptions describe the others.
 
 bench/main.stet measured these, for ten million floats on one core of a Xeon:
 
 | For each float | Bits | Compress | Decompress |
 |-|-:|-:|-:|
-| Prices from 0.00 to 99.99 | 14.1 | 11 ns | 5 ns |
-| The same, with 5% missing | 18.1 | 14 ns | 5 ns |
-| The same, with 95% missing | 4.1 | 24 ns | 5 ns |
-| Full-precision F64s | 57.1 | 24 ns | 6 ns |
-| Full-precision F32s | 27.9 | 35 ns | 5 ns |
-| Random bits | 64.0 | 122 ns | 6 ns |
+| Prices from 0.00 to 99.99 | 14.1 | 19 ns | 5 ns |
+| The same, with 5% missing | 14.5 | 34 ns | 7 ns |
+| The same, with 95% missing | 1.9 | 37 ns | 4 ns |
+| Timestamps about a second apart | 4.2 | 20 ns | 6 ns |
+| Temperatures, of which 1% are -9999 | 7.1 | 27 ns | 6 ns |
+| Full-precision F64s | 57.1 | 35 ns | 5 ns |
+| Full-precision F32s | 27.9 | 48 ns | 4 ns |
+| Random bits | 64.0 | 222 ns | 5 ns |
 
 ## What's proved
 - **The round trip.** Decompressing what was compressed, as the same type, always succeeds and gives
   the same bits in the same order. That holds for any array of any of the four types (proved.stet).
   Asking for the other precision always fails.
-- **Integers.** A float is stored as an integer only if that integer decodes to its bits. Any other
-  is an exception. The code checks that for each float as it compresses, and lists no float that
-  its code gives back.
+- **Integers.** A float is stored as an integer, or as a step to one, only if that integer decodes
+  to its bits. Any other is an exception, unless it's the filler. The code checks that for each
+  float as it compresses, and lists no float that its code gives back.
 - **Dictionaries.** A code gives the prefix that it names, then its suffix, then the zeros.
-- **The smallest block.** In the bytes that `compress` returns, each block is the smallest of three:
-  raw, and whatever the decimal and dictionary searches find for its floats. Raw wins a tie, and
-  then decimal. So data grows by at most 14 bytes, plus 3 for each block.
-- **The report.** Each block's method, places or prefix width, bits, exception count and size are
-  those in its bytes, and the counts add up to the number of floats. That holds for `compress`, and
-  for any bytes that `inspect` reads. `inspect` always gives the report that `compress` did.
+- **Fillers.** A filler stands only for floats that have its exact pattern.
+- **The smallest block.** In the bytes that `compress` returns, each block is the smallest of five:
+  raw, and whatever the decimal, dictionary, series and filler searches find for its floats. They
+  win ties in that order. So data grows by at most 14 bytes, plus 3 for each block.
+- **The version.** `compress` writes version 1 if no block has a series or a filler, and version 2
+  if any does.
+- **The report.** Each block's method, places or prefix width, bits, exception count, size, and
+  filler's pattern and count are those in its bytes, and the counts add up to the number of floats.
+  That holds for `compress`, and for any bytes that `inspect` reads. `inspect` always gives the
+  report that `compress` did.
 - **What's refused.** `compress` only writes bytes that keep the format's rules, and `decompress`
   and `inspect` read no others. So they refuse padding that isn't zero, two exceptions at one
-  position, a count in more bytes than it needs, and a decimal of 16 digits. They read all bytes
-  that do keep the rules, unless the type that's asked for would change a float.
+  position, a count in more bytes than it needs, a decimal or a series that reaches 16 digits, and a
+  series or a filler in version 1. They read all bytes that do keep the rules, unless the type
+  that's asked for would change a float.
 - **Bytes that are cut short.** If `decompress` or `inspect` reads some bytes, it refuses them when
   any number are taken off their end, or added to it.
 - **No crashes.** No floats and no bytes can make a call panic or loop forever, short of running out
@@ -87,13 +105,17 @@ decimal into a float. So a change to those could leave every proof true and stor
 and it's the tests that catch it.
 
 ## What's only tested
-- That those rules are FORMAT.md's, and that a decimal's code gives the float that it says. There
-  are blocks worked by hand for each method, and a second reader that's written from FORMAT.md alone
-  (tests/plain_reader.tests). It has to agree on drawn floats, on drawn blocks that no search would
-  make, and after any one bit of a short stream is flipped.
-- That anything shrinks, since searches that found nothing would meet every claim. A slow model
-  tries each power of ten, keeping every float that converts, and each dictionary that FORMAT.md
-  allows. It has to give the same method and size for each block.
+- That those rules are FORMAT.md's, and that a decimal's or a series' code gives the float that it
+  says. There are blocks worked by hand for each method and for a filler, and a second reader that's
+  written from FORMAT.md alone (tests/plain_reader.tests). It has to agree on drawn floats, on drawn
+  blocks that no search would make, and after any one bit of a short stream is flipped.
+- That anything shrinks, since searches that found nothing would meet every claim. That includes
+  which fillers are tried, that the searches which are skipped for them couldn't have won, and who
+  wins a tie among fillers or among series. A slow model tries each power of ten, keeping every
+  float that converts, and each dictionary that FORMAT.md allows, with each filler and with none. It
+  has to give the same method, size and filler for each block, and the same places for a series.
+- That an array which doesn't shrink has the very bytes that it had before there were series and
+  fillers. tests/upgrade.tests has sizes and hashes from that release.
 - That a block's bytes don't depend on the other blocks, and that floats and their bit patterns give
   the same bytes.
 - Which error each refusal gives, apart from the wrong precision.
