@@ -16,6 +16,9 @@ None.
    version 1 refused stays refused under that number.
 7. Upgrading never costs me a byte. Any array either takes fewer bytes than it did before there were
    series and fillers, or gives exactly the same bytes.
+8. Appending gives an array that holds the stored floats and then the new ones, in order.
+9. Appending leaves every full block that was stored with its very bytes, whoever wrote them.
+10. The report that appending gives is the one that its bytes give later.
 
 ## Other rules
 - Every NaN is kept through bit patterns, as u64s or u32s. If stored bytes hold a NaN that an F64 or
@@ -24,7 +27,8 @@ None.
   clear, as with padding that isn't zero. But a flipped bit can give wrong floats.
 - Decompressing takes no limit, since the report gives the counts first.
 - An array is marked as version 2 only if one of its blocks has a series or a filler. A release that
-  only knows version 1 then calls it a later version, and not damaged.
+  only knows version 1 then calls it a later version, and not damaged. Appending some floats works
+  the version out afresh, so it can fall to 1 as well as rise to 2. Appending none changes no byte.
 - The smallest block wins. At equal sizes, no filler beats a filler, and a lower filler pattern
   beats a higher. Among methods the order is raw, decimal, dictionary, series. Among series, fewer
   places win.
@@ -40,7 +44,11 @@ None.
   floats, and are raw with no exceptions if there are none.
 - The printed line shows a filler as a float of the block's precision. Negative zero is `-0`, and
   every NaN is `NaN`, so it's the report's pattern that tells NaNs apart.
-- A block doesn't depend on any other, so the same floats always give the same block.
+- A block doesn't depend on any other, so searching the same floats always gives the same block. So
+  appending to what this release wrote gives the bytes that compressing the whole array would.
+- Appending refuses the other precision as soon as it has read the header, as decompressing does. So
+  that's the error even if a block is damaged too.
+- Appending F64s or F32s keeps a stored NaN that their type would change, and doesn't fail on it.
 - Floats and their bit patterns give the same bytes, and either type can read them.
 - Asking for the other precision fails, even where F32s could be widened exactly.
 - A decimal block or a series keeps every float that converts, so one far from the rest widens all
@@ -49,3 +57,4 @@ None.
 - A few floats are stored raw if a method's parameters would cost more than it saves.
 - On the benchmark's columns, compressing may take up to three times as long as it did before there
   were series and fillers, and decompressing twice.
+- Appending 1,000 prices to ten million takes less than half as long as compressing them all.
