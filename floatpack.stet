@@ -255,7 +255,7 @@ pub fn decompress<T: Value>(bytes: [u8]) -> List<T> fails Error {
       }
     }
 
-    append(edit values, patterns)
+    add_floats(edit values, patterns)
     spec seen = seen + [bytes.size - input.rest.size]
   }
 
@@ -325,7 +325,7 @@ pub fn inspect(bytes: [u8]) -> Report fails Error {
   Report { precision: header.precision, blocks }
 }
 
-fn append<T: Value>(edit values: List<T>, patterns: [u64]) fails Error {
+fn add_floats<T: Value>(edit values: List<T>, patterns: [u64]) fails Error {
   claim succeeds == can_hold<T>(patterns)
   claim if succeeds { patterns_of(values) == patterns_of(old values) + patterns }
 
