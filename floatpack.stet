@@ -133,50 +133,30 @@ pub fn compress<T: Value>(values: [T]) -> Compressed {
   claim result.report.blocks.sum(each => each.count) == values.size
   claim 0 < result.bytes.size - result.report.blocks.sum(each => each.size) <= 14
 
-  var bytes: List<u8> = signature, blocks = List<BlockReport>(), version: Version = 1
-  bytes.extend([version, u8(T.precision.size())])
-  leb128.put(edit bytes, u64(values.size))
+  write_array([], [], values)
+}
 
-  spec header_size = bytes.size
-  spec var starts: List<Int> = [header_size]
-  for index in 0..block_count(values.size) {
-    invariant starts.size == index + 1 and starts[0] == header_size and starts[index] == bytes.size
-    invariant has_blocks(bytes, patterns_of(values), T.precision, starts)
-    invariant has_best_blocks(bytes, patterns_of(values), T.precision, starts)
-    invariant has_version(bytes, version, starts)
-      and (version == 1) == has_version(bytes, 1, starts)
-    invariant has_reports(
-      bytes,
-      blocks,
-      Header { version: 1, precision: T.precision, count: values.size },
-      starts,
-    )
-    invariant blocks.sum(each => each.count) == min(index * block_length, values.size)
-    invariant bytes.size == header_size + blocks.sum(each => each.size)
-    invariant bytes.size
-      <= header_size + min(index * block_length, values.size) * T.precision.size() + 3 * index
+// Returns the bytes of an array that holds the stored floats and then these, and a report of all
+// its blocks. T has to have the stored floats' precision, but needn't be the type that they came
+// in.
+pub fn append<T: Value>(bytes: [u8], values: [T]) -> Compressed fails Error {
+  claim terminates
 
-    start = index * block_length
-    patterns = values[start..min(start + block_length, values.size)].map(value => value.pattern())
-    chosen = block.smallest(patterns, T.precision)
-    version = max(version, version_for(chosen.first_byte()))
-    chosen.write(edit bytes)
-    blocks.push(describe(chosen))
-    spec starts = starts + [bytes.size]
-  }
+  // As in `decompress`, the wrong precision is refused before any block is read.
+  var input = cursor.new(bytes)
+  header = read_header(edit input)
+  if header.precision != T.precision { fail :wrong_precision(header.precision) }
 
-  // Only bytes that need a later version are kept from the releases before it.
-  spec unmarked = bytes
-  bytes[2] = version
-  proof same_floats(unmarked, bytes, patterns_of(values), T.precision, starts)
-  proof same_reports(
-    unmarked,
-    bytes,
-    Report { precision: T.precision, blocks },
-    values.size,
-    starts,
-  )
-  Compressed { bytes, report: Report { precision: T.precision, blocks } }
+  report = inspect(bytes)
+  if values.is_empty() { return Compressed { bytes, report } }
+
+  stored = split_blocks(input.rest, report.blocks)
+  full_count = header.count / block_length
+  if full_count == stored.size { return write_array(stored, [], values) }
+
+  // The short block's floats stay as patterns, since a T might change a NaN among them.
+  var last = cursor.new(stored[full_count].bytes)
+  write_array(stored[..full_count], read_block(edit last, header, full_count).patterns(), values)
 }
 
 // Returns the floats that were compressed. T has to have their precision, but needn't be the type
@@ -323,6 +303,57 @@ pub fn inspect(bytes: [u8]) -> Report fails Error {
 
   if not input.is_at_end() { fail :trailing_bytes }
   Report { precision: header.precision, blocks }
+}
+
+data StoredBlock { bytes: [u8], report: BlockReport }
+
+// Cuts the bytes that follow a header into the blocks that these reports describe.
+fn split_blocks(bytes: [u8], reports: [BlockReport]) -> List<StoredBlock> {
+  var blocks = List<StoredBlock>(), start = 0
+  for report in reports {
+    blocks.push(StoredBlock { bytes: bytes[start..start + report.size], report })
+    start += report.size
+  }
+
+  blocks
+}
+
+// Writes an array that starts with these full blocks, just as they are. Then come the leftover bit
+// patterns and the values, in the smallest blocks that hold them.
+fn write_array<T: Value>(full: [StoredBlock], leftover: [u64], values: [T]) -> Compressed {
+  proved require leftover.size < block_length
+
+  count = leftover.size + values.size
+  var bytes: List<u8> = signature, blocks = List<BlockReport>(), version: Version = 1
+  bytes.extend([version, u8(T.precision.size())])
+  leb128.put(edit bytes, u64(full.size * block_length + count))
+
+  for stored in full {
+    version = max(version, version_for(stored.bytes[0]))
+    bytes.extend(stored.bytes)
+    blocks.push(stored.report)
+  }
+
+  for index in 0..block_count(count) {
+    chosen = block.smallest(patterns_for(index, leftover, values), T.precision)
+    version = max(version, version_for(chosen.first_byte()))
+    chosen.write(edit bytes)
+    blocks.push(describe(chosen))
+  }
+
+  // Only bytes that need a later version are kept from the releases before it.
+  bytes[2] = version
+  Compressed { bytes, report: Report { precision: T.precision, blocks } }
+}
+
+// Returns one block's share of the leftover patterns and the values that follow them.
+fn patterns_for<T: Value>(index: Size, leftover: [u64], values: [T]) -> List<u64> {
+  proved require leftover.size < block_length and index < block_count(leftover.size + values.size)
+
+  start = index * block_length - leftover.size
+  end = min(start + block_length, values.size)
+  patterns = values[max(start, 0)..end].map(value => value.pattern())
+  if index == 0 { leftover + patterns } else { patterns }
 }
 
 fn add_floats<T: Value>(edit values: List<T>, patterns: [u64]) fails Error {

@@ -67,6 +67,19 @@ pub fn meter() -> List<F64> {
   List.filled_by(1024, i => F64(4_812_345 + 200 * i + i * i % 7) / 1000.0)
 }
 
+// These are the bytes that version 1 wrote: 3 places, 18 bits and a base of 4,812,345.
+pub fn meter_in_version_1() -> List<u8> {
+  var bytes: List<u8> = ['F', 'P', 1, 8, 0x80, 8, 1, 3, 18]
+  bytes.put_le64(4_812_345)
+  bytes.grow_by(1024 * 18 / 8 + 2, 0)
+  for bit in 0..1024 * 18 {
+    i = bit / 18
+    bytes[17 + bit / 8] |= u8(((200 * i + i * i % 7) >> (bit % 18)) & 1) << (bit % 8)
+  }
+
+  bytes
+}
+
 // Expects the floats to come back, and their bytes to give the same report. Returns its blocks.
 pub fn round_trip<T: floatpack.Value>(values: [T]) -> List<floatpack.BlockReport> {
   floatpack.Compressed { bytes, report } = floatpack.compress(values)

@@ -1,5 +1,5 @@
 import floatpack { BlockReport, compress, decompress, inspect }
-import ./columns { clock, meter, round_trip }
+import ./columns { clock, meter, meter_in_version_1, round_trip }
 
 // 1 place, 2 bits, a base of 50 and a least step of -1. The codes are 1, 3, 1, 0 and 2, so the
 // integers are 51, 53, 53, 52 and 53. -0.0 is at position 2.
@@ -113,15 +113,7 @@ test "a meter takes the bits that its steps vary by, in either direction" {
 }
 
 test "a meter that was stored as decimals is still read, and reported as it was" {
-  // These are the bytes that version 1 wrote: 3 places, 18 bits and a base of 4,812,345.
-  var bytes: List<u8> = ['F', 'P', 1, 8, 0x80, 8, 1, 3, 18]
-  bytes.put_le64(4_812_345)
-  bytes.grow_by(1024 * 18 / 8 + 2, 0)
-  for bit in 0..1024 * 18 {
-    i = bit / 18
-    bytes[17 + bit / 8] |= u8(((200 * i + i * i % 7) >> (bit % 18)) & 1) << (bit % 8)
-  }
-
+  bytes = meter_in_version_1()
   expect bytes.size == 2323 and decompress<F64>(bytes) == meter()
   expect inspect(bytes).blocks.map(block => "{block}")
     == ["1,024 floats in 2317 bytes: integers times 1e-3, 18 bits each, 0 exceptions"]

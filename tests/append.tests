@@ -1,0 +1,125 @@
+import floatpack { Compressed, append, compress, decompress, inspect }
+import ./columns { clock, meter_in_version_1 }
+
+fn temperatures(start: Size, end: Size) -> List<F64> {
+  List.filled_by(end - start, i => F64(200 + 37 * (start + i) % 64) / 10.0)
+}
+
+fn lines(array: Compressed) -> List<Text> {
+  expect inspect(array.bytes) == array.report
+  array.report.blocks.map(block => "{block}")
+}
+
+const full_line = "1,024 floats in 781 bytes: integers times 1e-1, 6 bits each, 0 exceptions"
+
+test "new floats fill up a short block" {
+  stored = compress(temperatures(0, 1000)).bytes
+  longer = append(stored, temperatures(1000, 1024))
+  expect stored.size == 769 and longer.bytes.size == 787
+  expect lines(longer) == [full_line]
+  expect decompress<F64>(longer.bytes) == temperatures(0, 1024)
+}
+
+test "the floats that don't fit go into new blocks" {
+  longer = append(compress(temperatures(0, 1000)).bytes, temperatures(1000, 2100))
+  expect longer.bytes.size == 1620
+  expect lines(longer) == [
+    full_line,
+    full_line,
+    "52 floats in 52 bytes: integers times 1e-1, 6 bits each, 0 exceptions",
+  ]
+  expect decompress<F64>(longer.bytes) == temperatures(0, 2100)
+}
+
+test "a clock that grows by one float at a time stays one series" {
+  var array = compress(clock(100))
+  expect array.bytes.size == 26
+  for time in clock(200)[100..] { array = append(array.bytes, [time]) }
+
+  expect array.bytes.size == 27
+  expect lines(array)
+    == ["200 floats in 21 bytes: a series of integers times 1e-2, 0 bits each, 0 exceptions"]
+  expect decompress<F64>(array.bytes) == clock(200)
+}
+
+test "a full block from an earlier release isn't searched again" {
+  readings = List.filled_by(2048, i => F64(4_812_345 + 200 * i + i * i % 7) / 1000.0)
+  stored = meter_in_version_1()
+  longer = append(stored, readings[1024..])
+  expect longer.bytes.size == 2728 and longer.bytes[6..2323] == stored[6..]
+  expect lines(longer) == [
+    "1,024 floats in 2317 bytes: integers times 1e-3, 18 bits each, 0 exceptions",
+    "1,024 floats in 405 bytes: a series of integers times 1e-3, 3 bits each, 0 exceptions",
+  ]
+  expect decompress<F64>(longer.bytes) == readings
+}
+
+// Two zeros, raw, in a version that they don't need. No release would write either.
+const wasteful: List<u8> = concat([['F', 'P', 2, 8, 2, 0], [u8(0); 18]])
+
+test "appending no floats gives back the bytes that went in" {
+  for stored in [meter_in_version_1(), wasteful, compress(List<F64>()).bytes] {
+    expect append(stored, List<F64>()) == Compressed { bytes: stored, report: inspect(stored) }
+  }
+}
+
+test "the stored array may be empty" {
+  empty = compress(List<F64>()).bytes
+  expect empty.size == 5
+  expect append(empty, temperatures(0, 1000)) == compress(temperatures(0, 1000))
+}
+
+test "patterns can follow floats, but the other precision can't" {
+  narrow = temperatures(0, 600).map(value => F32(value))
+  longer = append(compress(narrow[..500]).bytes, narrow[500..].map(value => value.bits()))
+  expect longer.bytes.size == 469
+  expect lines(longer)
+    == ["600 floats in 463 bytes: integers times 1e-1, 6 bits each, 0 exceptions"]
+  expect decompress<F32>(longer.bytes) == narrow
+
+  expect append(longer.bytes, [20.0]) fails :wrong_precision(:single)
+  expect append(longer.bytes, List<u64>()) fails :wrong_precision(:single)
+  expect append(compress(List<F64>()).bytes, List<F32>()) fails :wrong_precision(:double)
+}
+
+test "bytes that are cut short, or go on too long, are refused" {
+  stored = compress(temperatures(0, 1000)).bytes
+  for values in [temperatures(1000, 1001), List<F64>()] {
+    expect append(stored[..768], values) fails :truncated
+    expect append(stored + [0], values) fails :trailing_bytes
+  }
+
+  // As in decompressing, the precision comes first.
+  expect append(stored[..768], [F32(20.0)]) fails :wrong_precision(:double)
+}
+
+test "a full block that's damaged is refused, and not carried over" {
+  var stored = compress(temperatures(0, 3000)).bytes
+  stored[6 + 781 + 1] = 23  // Too many places.
+  expect append(stored, [20.0]) fails :bad_block(1)
+}
+
+test "a count of 2^56 that the bytes can't back up is refused" {
+  expect append(concat([['F', 'P', 1, 8], [u8(0x80); 8], [1]]), [20.0]) fails :truncated
+}
+
+test "floats can follow a stored NaN that their type would change" {
+  count = each(3, 1024, 1027)
+  wide = List.filled(count, u64(0xfff0_0000_0000_07a2))
+  expect decompress<u64>(append(compress(wide).bytes, [2.5]).bytes) == wide + [2.5.bits()]
+
+  narrow = List.filled(count, u32(0xff80_07a2))
+  expect decompress<u32>(append(compress(narrow).bytes, [F32(2.5)]).bytes)
+    == narrow + [F32(2.5).bits()]
+}
+
+test "the version is the first that has all of the longer array's blocks" {
+  // A new block raises it, and a block that's carried over keeps it up.
+  expect append(compress(temperatures(0, 1024)).bytes, clock(100)).bytes[2] == 2
+  expect append(compress(clock(1024)).bytes, temperatures(0, 100)).bytes[2] == 2
+
+  // It falls if the only series was the short block, and that's now something else.
+  stored = compress(temperatures(0, 1024) + List.filled_by(64, i => F64(200 + i) / 10.0)).bytes
+  expect stored[2] == 2 and append(stored, temperatures(0, 900)).bytes[2] == 1
+  expect append(wasteful, [0.0]) == compress([0.0, 0.0, 0.0])
+}
