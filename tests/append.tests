@@ -1,5 +1,6 @@
 import floatpack { Compressed, append, compress, decompress, inspect }
-import ./columns { clock, meter_in_version_1 }
+import random
+import ./columns { Sources, clock, meter_in_version_1, mixture }
 
 fn temperatures(start: Size, end: Size) -> List<F64> {
   List.filled_by(end - start, i => F64(200 + 37 * (start + i) % 64) / 10.0)
@@ -122,4 +123,29 @@ test "the version is the first that has all of the longer array's blocks" {
   stored = compress(temperatures(0, 1024) + List.filled_by(64, i => F64(200 + i) / 10.0)).bytes
   expect stored[2] == 2 and append(stored, temperatures(0, 900)).bytes[2] == 1
   expect append(wasteful, [0.0]) == compress([0.0, 0.0, 0.0])
+}
+
+test "appending in pieces gives what compressing the whole column does" (
+  sources: Sources,
+  seed: u16,
+) {
+  var rng = random.new(seed)
+  for float_width in [32, 64] {
+    var patterns = List<u64>(), array = columns.compress([], float_width)
+    for _ in 0..4 {
+      // A piece often ends within a float of a block's end.
+      room = 1024 - patterns.size % 1024
+      count = [rng.below(4), rng.below(1500), room - 1 + rng.below(3)][rng.below(3)]
+      piece = mixture(sources[rng.below(sources.size)..], count, float_width, edit rng)
+      patterns.extend(piece)
+      array = columns.append(array.bytes, piece, float_width)
+      expect array == columns.compress(patterns, float_width)
+    }
+  }
+}
+
+test "the blocks move along when the count needs another byte" {
+  (before, after) = each((127, 128), (16_383, 16_384), (15_360, 16_384), (100, 16_385))
+  stored = compress(temperatures(0, before)).bytes
+  expect append(stored, temperatures(before, after)) == compress(temperatures(0, after))
 }

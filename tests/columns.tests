@@ -59,6 +59,14 @@ pub fn compress(patterns: [u64], float_width: Int) -> floatpack.Compressed {
   }
 }
 
+pub fn append(bytes: [u8], patterns: [u64], float_width: Int) -> floatpack.Compressed {
+  if float_width == 32 {
+    floatpack.append(bytes, patterns.map(pattern => u32(pattern)))
+  } else {
+    floatpack.append(bytes, patterns)
+  }
+}
+
 pub fn clock(count: Size) -> List<F64> {
   List.filled_by(count, i => 1_798_761_600.0 + F64(i) / 4.0)
 }
