@@ -25,6 +25,26 @@ fn time<T: floatpack.Value + Equal>(name: Str, values: [T]) {
   )
 }
 
+// Compares appending the prices after the first ten million with compressing them all.
+fn time_appending(prices: [F64]) {
+  stored = floatpack.compress(prices[..count]).bytes
+  var appending = 24h, compressing = 24h
+  for _ in 0..rounds {
+    start = Clock.monotonic()
+    appended = floatpack.append(stored, prices[count..])
+    middle = Clock.monotonic()
+    compressed = floatpack.compress(prices)
+    compressing = min(compressing, Clock.monotonic() - middle)
+    appending = min(appending, middle - start)
+    if appended != compressed { panic("appending and compressing differ") }
+  }
+
+  Console.print(
+    "Appending {(prices.size - count).with_commas()} prices takes {appending.ms()} ms, "
+      + "and compressing all {prices.size.with_commas()} takes {compressing.ms()} ms."
+  )
+}
+
 fn per_float(total: Duration) -> Text {
   (total.float_seconds() * 1e9 / F64(count)).to_fixed(1).pad_start(15)
 }
@@ -53,4 +73,6 @@ fn main() {
   time("temperatures, 1% -9999", List.filled_by(count, _ => {
     if rng.below(100) == 0 { -9999.0 } else { F64(200 + rng.below(64)) / 10.0 }
   }))
+
+  time_appending(prices + List.filled_by(1000, _ => F64(rng.below(10_000)) / 100.0))
 }

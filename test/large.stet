@@ -24,6 +24,10 @@ fn main() {
   if floatpack.decompress<u64>(bytes) != patterns { panic("the floats changed") }
   if floatpack.inspect(bytes) != report { panic("the reports differ") }
 
+  // The stored count takes three bytes, so its blocks have to move along.
+  longer = floatpack.append(floatpack.compress(patterns[..2_000_000]).bytes, patterns[2_000_000..])
+  if longer.bytes != bytes or longer.report != report { panic("appending and compressing differ") }
+
   for index, block in report.blocks {
     is_expected = match index % 4 {
       0 => block.method == :decimal(2)
