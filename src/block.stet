@@ -129,6 +129,7 @@ pub spec fn Block.holds(self, patterns: [u64]) -> Bool {
 // Returns the bit patterns that the block holds.
 pub fn Block.patterns(self) -> List<u64> {
   claim @holds(result) and result.size == @count()
+  claim packing.all_fit(result, @precision().width())
   claim every original: List<u64> {
     if @holds(original) { result == original }
   }

@@ -191,6 +191,7 @@ pub spec fn Body.holds(self, patterns: [u64]) -> Bool {
 // Returns the bit patterns that the body holds.
 pub fn Body.patterns(self) -> List<u64> {
   claim @holds(result) and result.size == @codes.size
+  claim packing.all_fit(result, @precision.width())
   claim every original: List<u64> {
     if @holds(original) { result == original }
   }

@@ -255,6 +255,14 @@ pub simd fn Dictionary.patterns(self, codes: [u64]) -> List<u64> {
     }
   }
 
+  // A dictionary for F32s only gives 32 bits.
+  claim if @suits(:single) and packing.all_fit(codes, @width()) { packing.all_fit(result, 32) } by {
+    prove every at, code in codes { result[at] <= packing.mask(32) } by {
+      names_entry(code, @index_width, @suffix_width)
+      fits_single(@prefixes[Int(code >> @suffix_width)], code, @suffix_width, @zero_width)
+    }
+  }
+
   (suffix_width, zero_width, suffix_mask) =
     (@suffix_width, @zero_width, packing.mask(@suffix_width))
   var high_bits = [u64(0); max_entries]
@@ -265,6 +273,20 @@ pub simd fn Dictionary.patterns(self, codes: [u64]) -> List<u64> {
   codes.map(code => {
     high_bits[Int((code >> suffix_width) % max_entries)] | ((code & suffix_mask) <<% zero_width)
   })
+}
+
+proof fn names_entry(code: u64, index_width: IndexWidth, suffix_width: SuffixWidth) {
+  require index_width + suffix_width <= 64, code <= packing.mask(index_width + suffix_width)
+
+  claim code >> suffix_width < 1 << index_width by bits
+}
+
+proof fn fits_single(prefix: u16, code: u64, suffix_width: SuffixWidth, zero_width: ZeroWidth) {
+  require suffix_width + zero_width < 32, prefix < 1 << (32 - suffix_width - zero_width)
+
+  claim (u64(prefix) <<% (suffix_width + zero_width))
+      | ((code & packing.mask(suffix_width)) <<% zero_width)
+    <= packing.mask(32) by bits
 }
 
 // Whether a reader accepts this dictionary for floats of this precision.

@@ -15,6 +15,10 @@ pub type Method = raw | decimal(Scale) | dictionary(Dictionary) | series(Series)
 pub fn Method.patterns(self, codes: [u64], precision: Precision) -> List<u64> {
   require codes.size <= block_length
 
+  claim if @suits(precision) and packing.all_fit(codes, @width(precision)) {
+    packing.all_fit(result, precision.width())
+  }
+
   match self {
     :raw => codes
     :decimal(scale) => scale.patterns(codes, precision)
