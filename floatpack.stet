@@ -15,6 +15,7 @@ import ./src/block { Block }
 import ./src/decimal
 import ./src/float
 import ./src/layout { Impossible }
+import ./src/packing
 
 // F64, F32, u64 and u32 are Values.
 pub trait Value = float.Value
@@ -321,34 +322,96 @@ fn split_blocks(bytes: [u8], reports: [BlockReport]) -> List<StoredBlock> {
 // Writes an array that starts with these full blocks, just as they are. Then come the leftover bit
 // patterns and the values, in the smallest blocks that hold them.
 fn write_array<T: Value>(full: [StoredBlock], leftover: [u64], values: [T]) -> Compressed {
-  proved require leftover.size < block_length
+  proved require every stored in full { stored.is_full(T.precision) }
+  proved require leftover.size < block_length and packing.all_fit(leftover, T.precision.width())
+  proved require full.size * block_length + leftover.size + values.size <= 1 << 56
+
+  spec added = leftover + patterns_of(values)
+  claim result.report.precision == T.precision
+  claim any starts: List<Int> { result.is_made_of(full, added, starts) }
+
+  claim result.report.blocks.sum(each => each.count) == full.size * block_length + added.size
+  claim 0 < result.bytes.size - result.report.blocks.sum(each => each.size) <= 14
+  claim result.bytes.size
+    <= 14
+      + full.sum(stored => stored.bytes.size)
+      + added.size * T.precision.size()
+      + 3 * added.size.ceil_div(block_length)
 
   count = leftover.size + values.size
   var bytes: List<u8> = signature, blocks = List<BlockReport>(), version: Version = 1
   bytes.extend([version, u8(T.precision.size())])
   leb128.put(edit bytes, u64(full.size * block_length + count))
 
-  for stored in full {
+  spec header = Header {
+    version: 1,
+    precision: T.precision,
+    count: full.size * block_length + count,
+  }
+
+  spec header_size = bytes.size
+  spec var starts: List<Int> = [header_size]
+  for done, stored in full {
+    invariant starts.size == done + 1 and starts[0] == header_size and starts[done] == bytes.size
+    invariant has_header(bytes, T.precision, header.count, header_size)
+    invariant has_copies(bytes, full[..done], starts)
+    invariant has_version(bytes, version, starts)
+      and (version == 1) == has_version(bytes, 1, starts)
+    invariant has_reports(bytes, blocks, header, starts)
+    invariant blocks.sum(each => each.count) == done * block_length
+    invariant bytes.size == header_size + blocks.sum(each => each.size)
+    invariant bytes.size == header_size + full[..done].sum(each => each.bytes.size)
+
     version = max(version, version_for(stored.bytes[0]))
     bytes.extend(stored.bytes)
     blocks.push(stored.report)
+    spec starts = starts + [bytes.size]
   }
 
+  spec carried_end = bytes.size
+  spec var new_starts: List<Int> = [carried_end]
   for index in 0..block_count(count) {
+    invariant starts.size == full.size + index + 1 and starts[0] == header_size
+    invariant starts[full.size + index] == bytes.size
+    invariant new_starts == starts[full.size..]
+    invariant has_header(bytes, T.precision, header.count, header_size)
+    invariant has_copies(bytes, full, starts)
+    invariant has_blocks(bytes, added, T.precision, new_starts)
+    invariant has_best_blocks(bytes, added, T.precision, new_starts)
+    invariant has_version(bytes, version, starts)
+      and (version == 1) == has_version(bytes, 1, starts)
+    invariant has_reports(bytes, blocks, header, starts)
+    invariant blocks.sum(each => each.count)
+      == full.size * block_length + floats_before(index, count)
+    invariant bytes.size == header_size + blocks.sum(each => each.size)
+    invariant bytes.size
+      <= carried_end + floats_before(index, count) * T.precision.size() + 3 * index
+
     chosen = block.smallest(patterns_for(index, leftover, values), T.precision)
     version = max(version, version_for(chosen.first_byte()))
     chosen.write(edit bytes)
     blocks.push(describe(chosen))
+    spec starts = starts + [bytes.size]
+    spec new_starts = new_starts + [bytes.size]
   }
 
   // Only bytes that need a later version are kept from the releases before it.
+  spec unmarked = bytes
   bytes[2] = version
-  Compressed { bytes, report: Report { precision: T.precision, blocks } }
+  array = Compressed { bytes, report: Report { precision: T.precision, blocks } }
+  proof same_array(unmarked, array, full, added, starts)
+  array
 }
 
 // Returns one block's share of the leftover patterns and the values that follow them.
 fn patterns_for<T: Value>(index: Size, leftover: [u64], values: [T]) -> List<u64> {
   proved require leftover.size < block_length and index < block_count(leftover.size + values.size)
+
+  claim result == block_of(leftover + patterns_of(values), index)
+  claim result.size == min(leftover.size + values.size - index * block_length, block_length)
+  claim if packing.all_fit(leftover, T.precision.width()) {
+    packing.all_fit(result, T.precision.width())
+  }
 
   start = index * block_length - leftover.size
   end = min(start + block_length, values.size)
@@ -577,6 +640,30 @@ spec fn has_best_blocks(bytes: [u8], patterns: [u64], precision: Precision, star
         precision,
       )
   }
+}
+
+spec fn StoredBlock.is_full(self, precision: Precision) -> Bool {
+  @report.count == block_length and @report.describes(@bytes, precision)
+}
+
+// Whether the first blocks in the bytes are these, byte for byte.
+spec fn has_copies(bytes: [u8], blocks: [StoredBlock], starts: [Int]) -> Bool {
+  blocks.size < starts.size and every i in 0..blocks.size {
+    0 <= starts[i] <= starts[i + 1] <= bytes.size
+      and bytes[starts[i]..starts[i + 1]] == blocks[i].bytes
+  }
+}
+
+// Whether the array has these full blocks, and then the smallest blocks for these patterns, in the
+// first version that has them all.
+spec fn Compressed.is_made_of(self, full: [StoredBlock], added: [u64], starts: [Int]) -> Bool {
+  count = full.size * block_length + added.size
+  count <= 1 << 56
+    and @report.describes(@bytes, count, starts)
+    and has_copies(@bytes, full, starts)
+    and has_blocks(@bytes, added, @report.precision, starts[full.size..])
+    and has_best_blocks(@bytes, added, @report.precision, starts[full.size..])
+    and (@bytes[2] == 1) == has_version(@bytes, 1, starts)
 }
 
 // Whether the bytes keep the format's rules for `count` floats, and this is their report.

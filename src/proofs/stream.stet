@@ -64,16 +64,12 @@ proof fn same_floats(
   precision: Precision,
   starts: [Int],
 ) {
-  require differ_in_version(before, after, starts)
-  require starts.size == patterns.size.ceil_div(block_length) + 1
-  require starts[starts.size - 1] == before.size
-  require has_header(before, precision, patterns.size, starts[0])
+  require differ_in_version(before, after, starts), starts.size > 0, starts[0] > 4
   require has_blocks(before, patterns, precision, starts)
   require has_best_blocks(before, patterns, precision, starts)
 
-  claim is_stream(after, patterns, precision, starts)
+  claim has_blocks(after, patterns, precision, starts)
   claim has_best_blocks(after, patterns, precision, starts)
-  claim has_version(after, 1, starts) == has_version(before, 1, starts)
 
   same_blocks(before, after, starts)
 }
@@ -91,4 +87,33 @@ proof fn same_reports(before: [u8], after: [u8], report: Report, count: Size, st
   )
 
   claim report.describes(after, count, starts)
+}
+
+proof fn same_array(
+  before: [u8],
+  after: Compressed,
+  full: [StoredBlock],
+  added: [u64],
+  starts: [Int],
+) {
+  spec count = full.size * block_length + added.size
+  spec precision = after.report.precision
+
+  require count <= 1 << 56
+  require differ_in_version(before, after.bytes, starts)
+  require starts.size == count.ceil_div(block_length) + 1
+  require starts[starts.size - 1] == before.size
+  require has_header(before, precision, count, starts[0])
+  require has_reports(before, after.report.blocks, Header { version: 1, precision, count }, starts)
+  require has_copies(before, full, starts)
+  require has_blocks(before, added, precision, starts[full.size..])
+  require has_best_blocks(before, added, precision, starts[full.size..])
+  require (after.bytes[2] == 1) == has_version(before, 1, starts)
+
+  claim after.is_made_of(full, added, starts)
+
+  same_blocks(before, after.bytes, starts)
+  same_reports(before, after.bytes, after.report, count, starts)
+  prove starts[full.size] > 4
+  same_floats(before, after.bytes, added, precision, starts[full.size..])
 }
