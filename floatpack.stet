@@ -7,7 +7,7 @@ pub module
 
 must not panic
 
-part src/proofs/stream
+part src/proofs/append, src/proofs/stream
 
 import cursor { Cursor }
 import leb128
@@ -143,6 +143,61 @@ pub fn compress<T: Value>(values: [T]) -> Compressed {
 pub fn append<T: Value>(bytes: [u8], values: [T]) -> Compressed fails Error {
   claim terminates
 
+  // The bytes hold the stored floats and then the new ones. If there are any new ones, each block
+  // after the stored full ones is the smallest that was tried, and the version is the first that
+  // has them all.
+  claim every original: List<u64> {
+    every starts: List<Int> {
+      if is_stream(bytes, original, T.precision, starts) {
+        succeeds and any new_starts: List<Int> {
+          all = original + patterns_of(values)
+          is_stream(result.bytes, all, T.precision, new_starts)
+            and (values.is_empty()
+              or is_searched_from(original.size / 1024, result.bytes, all, T.precision, new_starts))
+        }
+      }
+    }
+  }
+
+  // Any bytes that give a report are appended to, if they have T's precision. The new report says
+  // what's in the new bytes, and each full block has the bytes that it had.
+  claim every report: Report {
+    every count: Size {
+      every starts: List<Int> {
+        if report.describes(bytes, count, starts) and report.precision == T.precision {
+          succeeds and count + values.size <= 1 << 56 and any new_starts: List<Int> {
+            result.report.describes(result.bytes, count + values.size, new_starts)
+              and every i in 0..count / 1024 {
+                result.bytes[new_starts[i]..new_starts[i + 1]] == bytes[starts[i]..starts[i + 1]]
+              }
+          }
+        }
+      }
+    }
+  }
+
+  // It takes no other bytes, so that covers every result.
+  claim if succeeds {
+    any report: Report {
+      any count: Size {
+        any starts: List<Int> {
+          report.describes(bytes, count, starts) and report.precision == T.precision
+        }
+      }
+    }
+  }
+
+  claim if succeeds and values.is_empty() { result.bytes == bytes }
+
+  // A header with the other precision is always refused as that. Otherwise it succeeds just when
+  // `inspect` does, and fails with the same error.
+  claim if header_of(bytes) returns header and header.precision != T.precision {
+    fails :wrong_precision(said) and said == header.precision
+  } else {
+    (if inspect(bytes) fails problem { fails problem })
+      and (if inspect(bytes) succeeds { succeeds })
+  }
+
   // As in `decompress`, the wrong precision is refused before any block is read.
   var input = cursor.new(bytes)
   header = read_header(edit input)
@@ -151,13 +206,28 @@ pub fn append<T: Value>(bytes: [u8], values: [T]) -> Compressed fails Error {
   report = inspect(bytes)
   if values.is_empty() { return Compressed { bytes, report } }
 
-  stored = split_blocks(input.rest, report.blocks)
-  full_count = header.count / block_length
-  if full_count == stored.size { return write_array(stored, [], values) }
+  header_size = bytes.size - input.remaining()
+  proof same_header(bytes, header, header_size)
+  prove report.precision == header.precision
+  proof count_fits(bytes, report, header.count)
 
-  // The short block's floats stay as patterns, since a T might change a NaN among them.
-  var last = cursor.new(stored[full_count].bytes)
-  write_array(stored[..full_count], read_block(edit last, header, full_count).patterns(), values)
+  stored = split_blocks(bytes, header, header_size, report)
+  full = stored[..header.count / block_length]
+  leftover = leftover_in(stored, header)
+  prove every original: List<u64> {
+    every starts: List<Int> {
+      if is_stream(bytes, original, T.precision, starts) {
+        original.size == header.count
+          and has_copies(bytes, stored, starts)
+          and leftover == original[full.size * block_length..]
+      }
+    }
+  }
+
+  longer = write_array(full, leftover, values)
+  proof joins_reports(bytes, report, header.count, full, leftover + patterns_of(values), longer)
+  proof joins_floats(bytes, stored, leftover, patterns_of(values), longer)
+  longer
 }
 
 // Returns the floats that were compressed. T has to have their precision, but needn't be the type
@@ -264,6 +334,19 @@ pub fn inspect(bytes: [u8]) -> Report fails Error {
     }
   }
 
+  claim if header_of(bytes) fails problem { fails problem }
+
+  // It reads any bytes that hold some floats, and finds their blocks where they are.
+  claim every original: List<u64> {
+    every precision: Precision {
+      every starts: List<Int> {
+        if is_stream(bytes, original, precision, starts) {
+          succeeds and result.describes(bytes, original.size, starts)
+        }
+      }
+    }
+  }
+
   // Nothing may follow them. So no part of them is read either, which proved.stet shows.
   claim every report: Report {
     every count: Size {
@@ -297,6 +380,15 @@ pub fn inspect(bytes: [u8]) -> Report fails Error {
       }
     }
 
+    invariant every original: List<u64> {
+      every starts: List<Int> {
+        if has_stream(bytes, original, header.precision, starts) {
+          header.count == original.size and seen == starts[..index + 1]
+        }
+      }
+    }
+
+    proof next_block(bytes, header.precision, index, input.rest)
     proof next_report(bytes, header, index, input.rest)
     blocks.push(read_report(edit input, header, index))
     spec seen = seen + [bytes.size - input.rest.size]
@@ -308,15 +400,73 @@ pub fn inspect(bytes: [u8]) -> Report fails Error {
 
 data StoredBlock { bytes: [u8], report: BlockReport }
 
-// Cuts the bytes that follow a header into the blocks that these reports describe.
-fn split_blocks(bytes: [u8], reports: [BlockReport]) -> List<StoredBlock> {
-  var blocks = List<StoredBlock>(), start = 0
-  for report in reports {
-    blocks.push(StoredBlock { bytes: bytes[start..start + report.size], report })
-    start += report.size
+// Cuts an array into the blocks that its report describes.
+fn split_blocks(
+  bytes: [u8],
+  header: Header,
+  header_size: Size,
+  report: Report,
+) -> List<StoredBlock> {
+  proved require header.precision == report.precision and bytes.get(2) == header.version
+  proved require any starts: List<Int> {
+    report.describes(bytes, header.count, starts) and starts[0] == header_size
   }
 
+  claim are_blocks_of(header, result)
+  claim every starts: List<Int> {
+    if report.describes(bytes, header.count, starts) and starts[0] == header_size {
+      has_copies(bytes, result, starts)
+    }
+  }
+
+  var blocks = List<StoredBlock>(), start = header_size
+  for done, each in report.blocks {
+    invariant blocks.size == done
+      and every i, stored in blocks { stored.report == report.blocks[i] }
+    invariant every starts: List<Int> {
+      if report.describes(bytes, header.count, starts) and starts[0] == header_size {
+        start == starts[done] and has_copies(bytes, blocks, starts)
+      }
+    }
+
+    prove every starts: List<Int> {
+      if report.describes(bytes, header.count, starts) {
+        each.size == starts[done + 1] - starts[done]
+      }
+    }
+
+    blocks.push(StoredBlock { bytes: bytes[start..start + each.size], report: each })
+    start += each.size
+  }
+
+  proof stored_blocks(bytes, header, report, blocks)
   blocks
+}
+
+// Returns the floats in the last block, if it's short. They stay as bit patterns, since the new
+// floats' type might change a NaN among them.
+fn leftover_in(stored: [StoredBlock], header: Header) -> List<u64> fails Error {
+  proved require are_blocks_of(header, stored)
+
+  claim succeeds and result.size == header.count % block_length
+  claim succeeds and packing.all_fit(result, header.precision.width())
+  claim every original: List<u64> {
+    if original.size == header.count % block_length
+        and original.size > 0
+        and block.stores(stored[stored.size - 1].bytes, original, header.precision) {
+      succeeds and result == original
+    }
+  }
+
+  index = header.count / block_length
+  short = stored.get(index) else return []
+  var input = cursor.new(short.bytes)
+  prove block.is_valid(
+    short.bytes[..short.bytes.size],
+    header.count % block_length,
+    header.precision,
+  )
+  read_block(edit input, header, index).patterns()
 }
 
 // Writes an array that starts with these full blocks, just as they are. Then come the leftover bit
@@ -462,6 +612,12 @@ fn describe(stored: Block) -> BlockReport {
 
 data Header { version: Version, precision: Precision, count: Size }
 
+// For claims, which can't make a call that edits its argument.
+fn header_of(bytes: [u8]) -> Header fails Error {
+  var input = cursor.new(bytes)
+  read_header(edit input)
+}
+
 fn read_header(edit input: Cursor) -> Header fails Error {
   spec bytes = old input.rest
   claim if succeeds {
@@ -585,6 +741,17 @@ fn read_report(edit input: Cursor, header: Header, index: Size) -> BlockReport f
     }
   }
 
+  claim every end: Size {
+    every patterns: List<u64> {
+      if patterns.size == count
+          and end <= bytes.size
+          and version_has(header.version, bytes)
+          and block.stores(bytes[..end], patterns, header.precision) {
+        succeeds and result.size == end
+      }
+    }
+  }
+
   describe(read_block(edit input, header, index))
 }
 
@@ -646,12 +813,37 @@ spec fn StoredBlock.is_full(self, precision: Precision) -> Bool {
   @report.count == block_length and @report.describes(@bytes, precision)
 }
 
+// Whether these are the blocks of an array that has this header, each with its own report.
+spec fn are_blocks_of(header: Header, blocks: [StoredBlock]) -> Bool {
+  blocks.size == header.count.ceil_div(block_length) and every i, stored in blocks {
+    stored.report.count == min(header.count - i * block_length, block_length)
+      and stored.report.describes(stored.bytes, header.precision)
+      and version_has(header.version, stored.bytes)
+  }
+}
+
 // Whether the first blocks in the bytes are these, byte for byte.
 spec fn has_copies(bytes: [u8], blocks: [StoredBlock], starts: [Int]) -> Bool {
   blocks.size < starts.size and every i in 0..blocks.size {
     0 <= starts[i] <= starts[i + 1] <= bytes.size
       and bytes[starts[i]..starts[i + 1]] == blocks[i].bytes
   }
+}
+
+// Whether each block from this one on is the smallest that was tried, and the bytes are version 1
+// unless that lacks one of their blocks.
+spec fn is_searched_from(
+  first: Int,
+  bytes: [u8],
+  patterns: [u64],
+  precision: Precision,
+  starts: [Int],
+) -> Bool {
+  0 <= first < starts.size
+    and first * block_length <= patterns.size
+    and bytes.size > 2
+    and has_best_blocks(bytes, patterns[first * block_length..], precision, starts[first..])
+    and (bytes[2] == 1) == has_version(bytes, 1, starts)
 }
 
 // Whether the array has these full blocks, and then the smallest blocks for these patterns, in the

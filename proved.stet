@@ -1,4 +1,4 @@
-// The round trip and the report, for each type. The package's users can't import this file.
+// The round trip, the report and appending, for each type. Users can't import this file.
 
 import ./floatpack
 
@@ -13,7 +13,11 @@ pub fn u64s_come_back(patterns: [u64]) -> Bool {
 pub fn u32s_come_back(patterns: [u32]) -> Bool {
   claim succeeds and result
 
-  floatpack.decompress<u32>(floatpack.compress(patterns).bytes) == patterns
+  // Without these steps, the search for a proof runs close to its limit.
+  prove floatpack.can_hold<u32>(floatpack.patterns_of(patterns))
+  restored = floatpack.decompress<u32>(floatpack.compress(patterns).bytes)
+  prove floatpack.patterns_of(restored) == floatpack.patterns_of(patterns)
+  restored == patterns
 }
 
 pub fn f64s_come_back(values: [F64]) -> Bool {
@@ -71,6 +75,79 @@ fn keeps_report<T: floatpack.Value>(values: [T]) -> Bool {
 
   compressed = floatpack.compress(values)
   floatpack.inspect(compressed.bytes) == compressed.report
+}
+
+// Appending to bytes that hold some floats never fails, and gives those and then the new ones. They
+// are read as bit patterns, so this covers every stored NaN.
+
+pub fn f64s_are_appended(bytes: [u8], values: [F64]) -> Bool {
+  claim succeeds and result
+
+  follows<u64, F64>(bytes, values, values.map(value => value.bits()))
+}
+
+pub fn f32s_are_appended(bytes: [u8], values: [F32]) -> Bool {
+  claim succeeds and result
+
+  follows<u32, F32>(bytes, values, values.map(value => value.bits()))
+}
+
+pub fn u64s_are_appended(bytes: [u8], patterns: [u64]) -> Bool {
+  claim succeeds and result
+
+  follows<u64, u64>(bytes, patterns, patterns)
+}
+
+pub fn u32s_are_appended(bytes: [u8], patterns: [u32]) -> Bool {
+  claim succeeds and result
+
+  follows<u32, u32>(bytes, patterns, patterns)
+}
+
+// Whether appending the values puts these bit patterns after the stored ones.
+fn follows<Bits: floatpack.Value + Equal, T: floatpack.Value>(
+  bytes: [u8],
+  values: [T],
+  patterns: [Bits],
+) -> Bool {
+  proved require Bits.precision == T.precision
+  proved require floatpack.patterns_of(patterns) == floatpack.patterns_of(values)
+
+  claim succeeds and result
+
+  stored = floatpack.decompress<Bits>(bytes) catch _ { return true }
+  spec before = floatpack.patterns_of(stored)
+  all = stored + patterns
+  spec expected = floatpack.patterns_of(all)
+  prove expected == before + floatpack.patterns_of(values)
+  prove floatpack.can_hold<Bits>(expected)
+  restored = floatpack.decompress<Bits>(floatpack.append(bytes, values).bytes)
+  prove floatpack.patterns_of(restored) == expected
+  restored == all
+}
+
+// `inspect` never fails on what appending gave, and gives the report that `append` did.
+
+pub fn appended_bytes_keep_their_report(
+  bytes: [u8],
+  f64s: [F64],
+  f32s: [F32],
+  u64s: [u64],
+  u32s: [u32],
+) -> Bool {
+  claim succeeds and result
+
+  keeps_appended_report(bytes, f64s)
+    and keeps_appended_report(bytes, f32s)
+    and keeps_appended_report(bytes, u64s)
+    and keeps_appended_report(bytes, u32s)
+}
+
+fn keeps_appended_report<T: floatpack.Value>(bytes: [u8], values: [T]) -> Bool {
+  claim succeeds and result
+
+  longer = floatpack.append(bytes, values) catch _ { return true }
+  floatpack.inspect(longer.bytes) == longer.report
 }
 
 // Bytes that can be read are refused if they're cut short anywhere.

@@ -1,0 +1,111 @@
+part of floatpack
+
+// Some bytes can only start with one header.
+proof fn same_header(bytes: [u8], header: Header, size: Size) {
+  require has_header(bytes, header.precision, header.count, size)
+
+  claim every precision: Precision {
+    every count: Size {
+      every end: Int {
+        if has_header(bytes, precision, count, end) {
+          precision == header.precision and count == header.count and end == size
+        }
+      }
+    }
+  } by {
+    leb128.reads_back(bytes[4..], u64(count))
+    leb128.reads_back(bytes[4..], u64(header.count))
+  }
+}
+
+proof fn stored_blocks(bytes: [u8], header: Header, report: Report, stored: [StoredBlock]) {
+  require header.precision == report.precision, bytes.get(2) == header.version
+  require stored.size == report.blocks.size,
+    every i, each in stored { each.report == report.blocks[i] }
+  require any starts: List<Int> {
+    report.describes(bytes, header.count, starts) and has_copies(bytes, stored, starts)
+  }
+
+  claim are_blocks_of(header, stored)
+}
+
+// A full block takes at least 8 bytes, so bytes that fit in memory hold at most 2^55 floats or so.
+// That leaves room in the header's count for any that can be appended.
+proof fn count_fits(bytes: [u8], report: Report, count: Size) {
+  claim every starts: List<Int> {
+    if report.describes(bytes, count, starts) { 8 * (count / block_length) <= bytes.size }
+  } by {
+    least_start(bytes, report, count, starts, count / block_length)
+  }
+}
+
+proof fn least_start(bytes: [u8], report: Report, count: Size, starts: [Int], index: Size) {
+  require report.describes(bytes, count, starts), index <= count / block_length
+
+  claim 8 * index <= starts[index] <= bytes.size
+
+  if index > 0 {
+    least_start(bytes, report, count, starts, index - 1)
+    least_size(report.blocks[index - 1], bytes[starts[index - 1]..starts[index]], report.precision)
+  }
+}
+
+proof fn least_size(report: BlockReport, bytes: [u8], precision: Precision) {
+  require report.count == block_length, report.describes(bytes, precision)
+
+  claim bytes.size >= 8
+}
+
+proof fn joins_reports(
+  bytes: [u8],
+  report: Report,
+  count: Size,
+  full: [StoredBlock],
+  added: [u64],
+  longer: Compressed,
+) {
+  require full.size == count / block_length
+
+  claim every starts: List<Int> {
+    every new_starts: List<Int> {
+      if has_copies(bytes, full, starts) and longer.is_made_of(full, added, new_starts) {
+        every i in 0..full.size {
+          longer.bytes[new_starts[i]..new_starts[i + 1]] == bytes[starts[i]..starts[i + 1]]
+        }
+      }
+    }
+  }
+}
+
+// The stored floats are those in the full blocks and then the leftover ones, so an array that's
+// made of those and the new ones holds them all.
+proof fn joins_floats(
+  bytes: [u8],
+  stored: [StoredBlock],
+  leftover: [u64],
+  patterns: [u64],
+  longer: Compressed,
+) {
+  spec precision = longer.report.precision
+  claim every original: List<u64> {
+    every starts: List<Int> {
+      every new_starts: List<Int> {
+        full_count = original.size / block_length
+        if is_stream(bytes, original, precision, starts)
+            and stored.size + 1 == starts.size
+            and has_copies(bytes, stored, starts)
+            and leftover == original[full_count * block_length..]
+            and longer.is_made_of(stored[..full_count], leftover + patterns, new_starts) {
+          is_stream(longer.bytes, original + patterns, precision, new_starts)
+            and is_searched_from(
+              full_count,
+              longer.bytes,
+              original + patterns,
+              precision,
+              new_starts,
+            )
+        }
+      }
+    }
+  }
+}
