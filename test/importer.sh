@@ -32,6 +32,12 @@ fn comes_back(patterns: [u64]) -> Bool {
   floatpack.decompress<u64>(floatpack.compress(patterns).bytes) == patterns
 }
 
+fn add_price(bytes: [u8], price: F64) -> List<u8> {
+  claim never panics
+
+  floatpack.append(bytes, [price]).bytes
+}
+
 fn main() -> u8 {
   prices = [19.99, 5.25, 120.0, -0.0, 74.5, 3.1, 42.42, 8.0]
   compressed = floatpack.compress(prices)
@@ -39,6 +45,7 @@ fn main() -> u8 {
     and floatpack.inspect(compressed.bytes) == compressed.report
     and floatpack.decompress<F64>(compressed.bytes) == prices
     and count_floats(compressed.bytes) == 8
+    and count_floats(add_price(compressed.bytes, 9.99)) == 9
     and comes_back(prices.map(price => price.bits()))
 
   if is_right { 0 } else { 1 }
