@@ -429,12 +429,6 @@ fn split_blocks(
       }
     }
 
-    prove every starts: List<Int> {
-      if report.describes(bytes, header.count, starts) {
-        each.size == starts[done + 1] - starts[done]
-      }
-    }
-
     blocks.push(StoredBlock { bytes: bytes[start..start + each.size], report: each })
     start += each.size
   }
@@ -461,11 +455,6 @@ fn leftover_in(stored: [StoredBlock], header: Header) -> List<u64> fails Error {
   index = header.count / block_length
   short = stored.get(index) else return []
   var input = cursor.new(short.bytes)
-  prove block.is_valid(
-    short.bytes[..short.bytes.size],
-    header.count % block_length,
-    header.precision,
-  )
   read_block(edit input, header, index).patterns()
 }
 

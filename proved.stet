@@ -13,10 +13,9 @@ pub fn u64s_come_back(patterns: [u64]) -> Bool {
 pub fn u32s_come_back(patterns: [u32]) -> Bool {
   claim succeeds and result
 
-  // Without these steps, the search for a proof runs close to its limit.
+  // Without this step, the search for a proof runs close to its limit.
   prove floatpack.can_hold<u32>(floatpack.patterns_of(patterns))
   restored = floatpack.decompress<u32>(floatpack.compress(patterns).bytes)
-  prove floatpack.patterns_of(restored) == floatpack.patterns_of(patterns)
   restored == patterns
 }
 

@@ -14,7 +14,6 @@ proof fn same_header(bytes: [u8], header: Header, size: Size) {
     }
   } by {
     leb128.reads_back(bytes[4..], u64(count))
-    leb128.reads_back(bytes[4..], u64(header.count))
   }
 }
 
@@ -44,16 +43,7 @@ proof fn least_start(bytes: [u8], report: Report, count: Size, starts: [Int], in
 
   claim 8 * index <= starts[index] <= bytes.size
 
-  if index > 0 {
-    least_start(bytes, report, count, starts, index - 1)
-    least_size(report.blocks[index - 1], bytes[starts[index - 1]..starts[index]], report.precision)
-  }
-}
-
-proof fn least_size(report: BlockReport, bytes: [u8], precision: Precision) {
-  require report.count == block_length, report.describes(bytes, precision)
-
-  claim bytes.size >= 8
+  if index > 0 { least_start(bytes, report, count, starts, index - 1) }
 }
 
 proof fn joins_reports(

@@ -57,23 +57,6 @@ proof fn same_blocks(before: [u8], after: [u8], starts: [Int]) {
   }
 }
 
-proof fn same_floats(
-  before: [u8],
-  after: [u8],
-  patterns: [u64],
-  precision: Precision,
-  starts: [Int],
-) {
-  require differ_in_version(before, after, starts), starts.size > 0, starts[0] > 4
-  require has_blocks(before, patterns, precision, starts)
-  require has_best_blocks(before, patterns, precision, starts)
-
-  claim has_blocks(after, patterns, precision, starts)
-  claim has_best_blocks(after, patterns, precision, starts)
-
-  same_blocks(before, after, starts)
-}
-
 proof fn same_reports(before: [u8], after: [u8], report: Report, count: Size, starts: [Int]) {
   require differ_in_version(before, after, starts)
   require starts.size == count.ceil_div(block_length) + 1
@@ -114,6 +97,4 @@ proof fn same_array(
 
   same_blocks(before, after.bytes, starts)
   same_reports(before, after.bytes, after.report, count, starts)
-  prove starts[full.size] > 4
-  same_floats(before, after.bytes, added, precision, starts[full.size..])
 }
