@@ -138,8 +138,8 @@ pub fn compress<T: Value>(values: [T]) -> Compressed {
 }
 
 // Returns the bytes of an array that holds the stored floats and then these, and a report of all
-// its blocks. T has to have the stored floats' precision, but needn't be the type that they came
-// in.
+// its blocks. Full blocks are carried over as they are. T has to have the stored floats' precision,
+// but needn't be the type that they came in.
 pub fn append<T: Value>(bytes: [u8], values: [T]) -> Compressed fails Error {
   claim terminates
 
@@ -208,25 +208,11 @@ pub fn append<T: Value>(bytes: [u8], values: [T]) -> Compressed fails Error {
 
   header_size = bytes.size - input.remaining()
   proof same_header(bytes, header, header_size)
-  prove report.precision == header.precision
   proof count_fits(bytes, report, header.count)
-
-  stored = split_blocks(bytes, header, header_size, report)
-  full = stored[..header.count / block_length]
-  leftover = leftover_in(stored, header)
-  prove every original: List<u64> {
-    every starts: List<Int> {
-      if is_stream(bytes, original, T.precision, starts) {
-        original.size == header.count
-          and has_copies(bytes, stored, starts)
-          and leftover == original[full.size * block_length..]
-      }
-    }
-  }
-
+  (full, leftover) = take_apart(bytes, header, header_size, report)
   longer = write_array(full, leftover, values)
-  proof joins_reports(bytes, report, header.count, full, leftover + patterns_of(values), longer)
-  proof joins_floats(bytes, stored, leftover, patterns_of(values), longer)
+  proof keeps_copies(bytes, full, leftover + patterns_of(values), longer)
+  proof joins_floats(bytes, full, leftover, patterns_of(values), longer)
   longer
 }
 
@@ -400,6 +386,42 @@ pub fn inspect(bytes: [u8]) -> Report fails Error {
 
 data StoredBlock { bytes: [u8], report: BlockReport }
 
+// Returns an array's full blocks, and the floats that are left over after them. Those stay as bit
+// patterns, since the new floats' type might change a NaN among them.
+fn take_apart(
+  bytes: [u8],
+  header: Header,
+  header_size: Size,
+  report: Report,
+) -> (List<StoredBlock>, List<u64>) fails Error {
+  proved require report.follows(header, header_size, bytes)
+
+  claim succeeds
+    and result.0.size == header.count / block_length
+    and (every stored in result.0 { stored.is_full(header.precision) })
+    and result.1.size == header.count % block_length
+    and packing.all_fit(result.1, header.precision.width())
+
+  claim every starts: List<Int> {
+    if report.describes(bytes, header.count, starts) and starts[0] == header_size {
+      succeeds and has_copies(bytes, result.0, starts) and every original: List<u64> {
+        if original.size == header.count and has_blocks(bytes, original, header.precision, starts) {
+          result.1 == original[result.0.size * block_length..]
+        }
+      }
+    }
+  }
+
+  var blocks = split_blocks(bytes, header, header_size, report)
+  full_count = header.count / block_length
+  if full_count == blocks.size { return (blocks, []) }
+
+  var input = cursor.new(blocks[full_count].bytes)
+  leftover = read_block(edit input, header, full_count).patterns()
+  blocks.truncate(full_count)
+  (blocks, leftover)
+}
+
 // Cuts an array into the blocks that its report describes.
 fn split_blocks(
   bytes: [u8],
@@ -407,10 +429,7 @@ fn split_blocks(
   header_size: Size,
   report: Report,
 ) -> List<StoredBlock> {
-  proved require header.precision == report.precision and bytes.get(2) == header.version
-  proved require any starts: List<Int> {
-    report.describes(bytes, header.count, starts) and starts[0] == header_size
-  }
+  proved require report.follows(header, header_size, bytes)
 
   claim are_blocks_of(header, result)
   claim every starts: List<Int> {
@@ -435,27 +454,6 @@ fn split_blocks(
 
   proof stored_blocks(bytes, header, report, blocks)
   blocks
-}
-
-// Returns the floats in the last block, if it's short. They stay as bit patterns, since the new
-// floats' type might change a NaN among them.
-fn leftover_in(stored: [StoredBlock], header: Header) -> List<u64> fails Error {
-  proved require are_blocks_of(header, stored)
-
-  claim succeeds and result.size == header.count % block_length
-  claim succeeds and packing.all_fit(result, header.precision.width())
-  claim every original: List<u64> {
-    if original.size == header.count % block_length
-        and original.size > 0
-        and block.stores(stored[stored.size - 1].bytes, original, header.precision) {
-      succeeds and result == original
-    }
-  }
-
-  index = header.count / block_length
-  short = stored.get(index) else return []
-  var input = cursor.new(short.bytes)
-  read_block(edit input, header, index).patterns()
 }
 
 // Writes an array that starts with these full blocks, just as they are. Then come the leftover bit
@@ -545,12 +543,11 @@ fn write_array<T: Value>(full: [StoredBlock], leftover: [u64], values: [T]) -> C
 // Returns one block's share of the leftover patterns and the values that follow them.
 fn patterns_for<T: Value>(index: Size, leftover: [u64], values: [T]) -> List<u64> {
   proved require leftover.size < block_length and index < block_count(leftover.size + values.size)
+  proved require packing.all_fit(leftover, T.precision.width())
 
   claim result == block_of(leftover + patterns_of(values), index)
   claim result.size == min(leftover.size + values.size - index * block_length, block_length)
-  claim if packing.all_fit(leftover, T.precision.width()) {
-    packing.all_fit(result, T.precision.width())
-  }
+    and packing.all_fit(result, T.precision.width())
 
   start = index * block_length - leftover.size
   end = min(start + block_length, values.size)
@@ -800,6 +797,13 @@ spec fn has_best_blocks(bytes: [u8], patterns: [u64], precision: Precision, star
 
 spec fn StoredBlock.is_full(self, precision: Precision) -> Bool {
   @report.count == block_length and @report.describes(@bytes, precision)
+}
+
+// Whether this is the report of the blocks that follow this header in the bytes.
+spec fn Report.follows(self, header: Header, header_size: Size, bytes: [u8]) -> Bool {
+  header.precision == @precision and bytes.get(2) == header.version and any starts: List<Int> {
+    @describes(bytes, header.count, starts) and starts[0] == header_size
+  }
 }
 
 // Whether these are the blocks of an array that has this header, each with its own report.

@@ -28,7 +28,7 @@ proof fn stored_blocks(bytes: [u8], header: Header, report: Report, stored: [Sto
   claim are_blocks_of(header, stored)
 }
 
-// A full block takes at least 8 bytes, so bytes that fit in memory hold at most 2^55 floats or so.
+// A full block takes at least 8 bytes, so the 2^48 bytes that a list can hold have at most 2^45.
 // That leaves room in the header's count for any that can be appended.
 proof fn count_fits(bytes: [u8], report: Report, count: Size) {
   claim every starts: List<Int> {
@@ -46,16 +46,7 @@ proof fn least_start(bytes: [u8], report: Report, count: Size, starts: [Int], in
   if index > 0 { least_start(bytes, report, count, starts, index - 1) }
 }
 
-proof fn joins_reports(
-  bytes: [u8],
-  report: Report,
-  count: Size,
-  full: [StoredBlock],
-  added: [u64],
-  longer: Compressed,
-) {
-  require full.size == count / block_length
-
+proof fn keeps_copies(bytes: [u8], full: [StoredBlock], added: [u64], longer: Compressed) {
   claim every starts: List<Int> {
     every new_starts: List<Int> {
       if has_copies(bytes, full, starts) and longer.is_made_of(full, added, new_starts) {
@@ -71,7 +62,7 @@ proof fn joins_reports(
 // made of those and the new ones holds them all.
 proof fn joins_floats(
   bytes: [u8],
-  stored: [StoredBlock],
+  full: [StoredBlock],
   leftover: [u64],
   patterns: [u64],
   longer: Compressed,
@@ -80,15 +71,14 @@ proof fn joins_floats(
   claim every original: List<u64> {
     every starts: List<Int> {
       every new_starts: List<Int> {
-        full_count = original.size / block_length
         if is_stream(bytes, original, precision, starts)
-            and stored.size + 1 == starts.size
-            and has_copies(bytes, stored, starts)
-            and leftover == original[full_count * block_length..]
-            and longer.is_made_of(stored[..full_count], leftover + patterns, new_starts) {
+            and full.size == original.size / block_length
+            and has_copies(bytes, full, starts)
+            and leftover == original[full.size * block_length..]
+            and longer.is_made_of(full, leftover + patterns, new_starts) {
           is_stream(longer.bytes, original + patterns, precision, new_starts)
             and is_searched_from(
-              full_count,
+              full.size,
               longer.bytes,
               original + patterns,
               precision,
