@@ -211,7 +211,6 @@ pub fn append<T: Value>(bytes: [u8], values: [T]) -> Compressed fails Error {
   proof count_fits(bytes, report, header.count)
   (full, leftover) = take_apart(bytes, header, header_size, report)
   longer = write_array(full, leftover, values)
-  proof keeps_copies(bytes, full, leftover + patterns_of(values), longer)
   proof joins_floats(bytes, full, leftover, patterns_of(values), longer)
   longer
 }

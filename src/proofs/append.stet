@@ -46,18 +46,6 @@ proof fn least_start(bytes: [u8], report: Report, count: Size, starts: [Int], in
   if index > 0 { least_start(bytes, report, count, starts, index - 1) }
 }
 
-proof fn keeps_copies(bytes: [u8], full: [StoredBlock], added: [u64], longer: Compressed) {
-  claim every starts: List<Int> {
-    every new_starts: List<Int> {
-      if has_copies(bytes, full, starts) and longer.is_made_of(full, added, new_starts) {
-        every i in 0..full.size {
-          longer.bytes[new_starts[i]..new_starts[i + 1]] == bytes[starts[i]..starts[i + 1]]
-        }
-      }
-    }
-  }
-}
-
 // The stored floats are those in the full blocks and then the leftover ones, so an array that's
 // made of those and the new ones holds them all.
 proof fn joins_floats(
