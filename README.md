@@ -34,7 +34,7 @@ so if the bytes are a stranger's, add up the counts from `inspect` before you de
 
 Stet refuses `must not panic` in a file that calls this package, since it doesn't use the package's
 claims for that line. Write `must only panic explicitly`, and put `claim never panics` on the
-function that makes the call. That does cover the package, as test/importer.sh shows.
+function that makes the call. That does cover the package, as slow/importer.sh shows.
 
 Bytes that were stored before there were series and fillers are still read. An array either takes
 fewer bytes than it did then, or gives the very same bytes. If it takes fewer, a release from before
@@ -122,4 +122,5 @@ and it's the tests that catch it.
 - The words that errors and reports print.
 
 `stet prove --thorough` and `stet test --thorough --scripts` check all of that. After changing a
-claim, also run slow/as_dependency.sh, which proves every claim again from another project.
+claim, also run slow/as_dependency.sh, which proves every claim again from another project, and
+slow/importer.sh, which proves and runs a program that calls the package.

@@ -1,6 +1,7 @@
 #!/bin/sh
 # Adds the package to a new project, and proves and runs a program there. An importer proves the
 # generic calls for any type, and without proofs/found, so this can fail while `stet prove` passes.
+# Run it from the package's top after changing a claim.
 set -e
 package=$(pwd)
 project=$(mktemp -d)
