@@ -13,7 +13,8 @@ exception when its code would have done, is still read.
 | The rest | A block for each 1,024 floats, and one for any that are left over. Nothing follows them |
 
 Version 1 has methods 0 to 2, and a block that starts with any other byte is impossible in it.
-Version 2 adds the series and the filler. `compress` writes version 1 unless a block needs version 2.
+Version 2 adds the series and the filler. `compress` writes version 1 unless a block needs version 2,
+and so does `append` if it adds any floats.
 
 ## A block
 A block is a body, or else a filler and then a body. A filler's first byte is 4, and no body's is.

@@ -15,6 +15,9 @@ fn main() {
 
   restored = floatpack.decompress<F64>(compressed.bytes)
   Console.print("{restored[0]}")  // 19.99
+
+  longer = floatpack.append(compressed.bytes, [9.99, 15.0])
+  Console.print("{floatpack.decompress<F64>(longer.bytes).size}")  // 10
 }
 ```
 
@@ -23,11 +26,17 @@ fn main() {
 | `compress(values)` | Returns the `bytes`, and a `report` of each block's method, size, exceptions and filler. It can't fail. |
 | `decompress<T>(bytes)` | Returns the floats. It fails if the bytes are cut short or break a rule in FORMAT.md, or if a T would change them. |
 | `inspect(bytes)` | Returns the report for bytes that were stored earlier. |
+| `append(bytes, values)` | Returns the `bytes` and `report` of the stored floats followed by these. It fails if the values have the other precision, even if there are none, and otherwise only as `inspect` does. |
 
 The values can be F64s or F32s, or their bit patterns as u64s or u32s. **If your floats come from a
 file or another language, use the patterns,** because Stet's F64 and F32 have only one NaN.
 `decompress<F64>` fails sooner than drop a NaN's sign or payload. If you don't need those, write
 `floatpack.decompress<u64>(bytes).map(bits => F64.from_bits(bits))`.
+
+`append` carries the full blocks over as they are, even if an earlier release wrote them. It checks
+them, one at a time, but doesn't search them again. The new floats fill up a short last block, which
+takes whatever method now suits it, and the rest go into new blocks. They may be floats or patterns,
+whichever the stored ones were. Appending no floats gives back the bytes that went in.
 
 There's no checksum, so a flipped bit can give wrong floats. Eight bytes can stand for 1,024 floats,
 so if the bytes are a stranger's, add up the counts from `inspect` before you decompress them.
@@ -38,7 +47,8 @@ function that makes the call. That does cover the package, as slow/importer.sh s
 
 Bytes that were stored before there were series and fillers are still read. An array either takes
 fewer bytes than it did then, or gives the very same bytes. If it takes fewer, a release from before
-then refuses it as being from a later version.
+then refuses it as being from a later version. It does the same once appending has given an array a
+series or a filler.
 
 demo/main.stet is a longer example, and FORMAT.md describes the bytes.
 
@@ -71,6 +81,8 @@ bench/main.stet measured these, for ten million floats on one core of a Xeon:
 | Full-precision F32s | 27.9 | 48 ns | 4 ns |
 | Random bits | 64.0 | 222 ns | 5 ns |
 
+Appending 1,000 prices to ten million took 30 ms, where compressing them all took 213 ms.
+
 ## What's proved
 - **The round trip.** Decompressing what was compressed, as the same type, always succeeds and gives
   the same bits in the same order. That holds for any array of any of the four types (proved.stet).
@@ -89,6 +101,13 @@ bench/main.stet measured these, for ten million floats on one core of a Xeon:
   filler's pattern and count are those in its bytes, and the counts add up to the number of floats.
   That holds for `compress`, and for any bytes that `inspect` reads. `inspect` always gives the
   report that `compress` did.
+- **Appending.** It succeeds on any bytes that give a report, if they have the new floats'
+  precision. The result holds the stored floats and then the new ones, in order, and every full
+  block that was stored has its very bytes. The report says what's in the new bytes, and is the one
+  that `inspect` gives. Appending no floats changes no byte. Otherwise each block after the stored
+  full ones is the smallest of the five, and the version follows the same rule as for `compress`.
+  A header with the other precision always gives that error, and any other bytes that `inspect`
+  refuses give its error.
 - **What's refused.** `compress` only writes bytes that keep the format's rules, and `decompress`
   and `inspect` read no others. So they refuse padding that isn't zero, two exceptions at one
   position, a count in more bytes than it needs, a decimal or a series that reaches 16 digits, and a
@@ -118,7 +137,9 @@ and it's the tests that catch it.
   fillers. tests/upgrade.tests has sizes and hashes from that release.
 - That a block's bytes don't depend on the other blocks, and that floats and their bit patterns give
   the same bytes.
-- Which error each refusal gives, apart from the wrong precision.
+- That appending to what this release wrote gives the bytes that compressing the whole array would.
+- Which error each refusal gives, apart from the wrong precision. That includes `decompress` giving
+  that error, as `append` does, when a block is damaged too.
 - The words that errors and reports print.
 
 `stet prove --thorough` and `stet test --thorough --scripts` check all of that. After changing a
