@@ -88,43 +88,39 @@ Appending 1,000 prices to ten million took 30 ms, where compressing them all too
   the same bits in the same order. That holds for any array of any of the four types (proved.stet).
   Asking for the other precision always fails.
 - **Integers.** A float is stored as an integer, or as a step to one, only if that integer decodes
-  to its bits. Any other is an exception, unless it's the filler. The code checks that for each
-  float as it compresses, and lists no float that its code gives back.
-- **Dictionaries.** A code gives the prefix that it names, then its suffix, then the zeros.
+  to its bits. The code checks that for each float as it compresses. A float that fails the check
+  is an exception or the filler, and one that passes is never an exception.
 - **Fillers.** A filler stands only for floats that have its exact pattern.
-- **The smallest block.** In the bytes that `compress` returns, each block is the smallest of five:
-  raw, and whatever the decimal, dictionary, series and filler searches find for its floats. They
-  win ties in that order. So data grows by at most 14 bytes, plus 3 for each block.
+- **The smallest block tried.** Each block that `compress` writes is the smallest of five: raw, and
+  whatever the decimal, dictionary, series and filler searches find. They win ties in that order. So
+  data grows by at most 14 bytes, plus 3 for each block. What the searches find is only tested.
 - **The version.** `compress` writes version 1 if no block has a series or a filler, and version 2
   if any does.
-- **The report.** Each block's method, places or prefix width, bits, exception count, size, and
-  filler's pattern and count are those in its bytes, and the counts add up to the number of floats.
-  That holds for `compress`, and for any bytes that `inspect` reads. `inspect` always gives the
-  report that `compress` did.
-- **Appending.** It succeeds on any bytes that give a report, if they have the new floats'
-  precision. The result holds the stored floats and then the new ones, in order, and every full
-  block that was stored has its very bytes. The report says what's in the new bytes, and is the one
-  that `inspect` gives. Appending no floats changes no byte. Otherwise each block after the stored
-  full ones is the smallest of the five, and the version follows the same rule as for `compress`.
-  A header with the other precision always gives that error, and any other bytes that `inspect`
-  refuses give its error.
-- **What's refused.** `compress` only writes bytes that keep the format's rules, and `decompress`
-  and `inspect` read no others. So they refuse padding that isn't zero, two exceptions at one
-  position, a count in more bytes than it needs, a decimal or a series that reaches 16 digits, and a
-  series or a filler in version 1. They read all bytes that do keep the rules, unless the type
-  that's asked for would change a float.
-- **Bytes that are cut short.** If `decompress` or `inspect` reads some bytes, it refuses them when
-  any number are taken off their end, or added to it.
+- **The report.** Every field of a report from `compress`, `append` or `inspect` says what's in the
+  bytes, and the counts add up to the number of floats. Later, `inspect` gives that same report.
+- **Appending.** The result holds the stored floats and then the new ones, in order, and every full
+  block that was stored keeps its very bytes. Appending no floats changes no byte. Otherwise the
+  remaining blocks and the version follow the rules above for `compress`.
+- **When appending fails.** If the stored header has the other precision, `append` gives that error.
+  Otherwise it fails just when `inspect` does, and with the same error.
+- **What's refused.** `compress` and `append` only write bytes that keep the format's rules, and no
+  call reads any others. So they refuse padding that isn't zero, two exceptions at one position, a
+  count in more bytes than it needs, a decimal or a series that reaches 16 digits, and a series or a
+  filler in version 1. Bytes that do keep the rules are always read, unless the type that's asked
+  for has the other precision or would change a NaN.
+- **Bytes that are cut short.** A stored array is refused if any bytes are taken off its end, or
+  added to it.
 - **No crashes.** No floats and no bytes can make a call panic or loop forever, short of running out
   of memory.
 
-The proofs take the claims of Stet's own libraries as given. Their "format's rules" are spec
-functions in the source, which use the reader's own limits and its own arithmetic for turning a
-decimal into a float. So a change to those could leave every proof true and stored bytes unreadable,
-and it's the tests that catch it.
+**That a later release reads what this one stored is only tested.** The proofs show that this
+release's writer and reader agree. They use the reader's own limits, and its own way of turning a
+code into a float, so a change to either could leave every proof true and misread old bytes. For a
+dictionary, the step that joins a prefix, a suffix and zeros is proved, but not that the reader
+uses its answer. The proofs also take the claims of Stet's own libraries as given.
 
 ## What's only tested
-- That those rules are FORMAT.md's, and that a decimal's or a series' code gives the float that it
+- That the rules in the proofs are FORMAT.md's, and that each method's codes give the floats that it
   says. There are blocks worked by hand for each method and for a filler, and a second reader that's
   written from FORMAT.md alone (tests/plain_reader.tests). It has to agree on drawn floats, on drawn
   blocks that no search would make, and after any one bit of a short stream is flipped.
@@ -144,4 +140,5 @@ and it's the tests that catch it.
 
 `stet prove --thorough` and `stet test --thorough --scripts` check all of that. After changing a
 claim, also run slow/as_dependency.sh, which proves every claim again from another project, and
-slow/importer.sh, which proves and runs a program that calls the package.
+slow/importer.sh, which proves and runs a program that calls the package. No proof or test holds the
+speeds, which only the benchmark measures.
