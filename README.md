@@ -43,7 +43,7 @@ so if the bytes are a stranger's, add up the counts from `inspect` before you de
 
 Stet refuses `must not panic` in a file that calls this package, since it doesn't use the package's
 claims for that line. Write `must only panic explicitly`, and put `claim never panics` on the
-function that makes the call. That does cover the package, as slow/importer.sh shows.
+function that makes the call. That does cover the package, as test/importer.sh shows.
 
 Bytes that were stored before there were series and fillers are still read. An array either takes
 fewer bytes than it did then, or gives the very same bytes. If it takes fewer, a release from before
@@ -137,8 +137,12 @@ uses its answer. The proofs also take the claims of Stet's own libraries as give
 - Which error each refusal gives, apart from the wrong precision. That includes `decompress` giving
   that error, as `append` does, when a block is damaged too.
 - The words that errors and reports print.
+- That a program which adds the package can be released, and then gives the same answers.
+  test/importer.sh releases the example above, every call with each of the four types, and a program
+  that proves its own calls.
 
 `stet prove --thorough` and `stet test --thorough --scripts` check all of that. After changing a
-claim, also run slow/as_dependency.sh, which proves every claim again from another project, and
-slow/importer.sh, which proves and runs a program that calls the package. No proof or test holds the
-speeds, which only the benchmark measures.
+claim, also run slow/as_dependency.sh, which proves every claim again from another project. After
+changing a generic function, run slow/releases.sh, which releases programs that make just one call.
+Only those two let `stet add` finish its own check of the package, which takes about a minute. No
+proof or test holds the speeds, which only the benchmark measures.
