@@ -383,7 +383,11 @@ pub fn inspect(bytes: [u8]) -> Report fails Error {
   Report { precision: header.precision, blocks }
 }
 
-data StoredBlock { bytes: [u8], report: BlockReport }
+// An importer's release proves a generic function's guards again, and can't count on a claim or a
+// `proved require`. So what those guards need has to be in a type, as here, or a plain `require`.
+data StoredBlock { bytes: [u8], report: BlockReport } where bytes.size > 0
+type BlockPatterns = List<u64> where it.size <= block_length
+type Leftover = List<u64> where it.size < block_length
 
 // Returns an array's full blocks, and the floats that are left over after them. Those stay as bit
 // patterns, since the new floats' type might change a NaN among them.
@@ -392,7 +396,7 @@ fn take_apart(
   header: Header,
   header_size: Size,
   report: Report,
-) -> (List<StoredBlock>, List<u64>) fails Error {
+) -> (List<StoredBlock>, Leftover) fails Error {
   proved require report.follows(header, header_size, bytes)
 
   claim succeeds
@@ -457,9 +461,9 @@ fn split_blocks(
 
 // Writes an array that starts with these full blocks, just as they are. Then come the leftover bit
 // patterns and the values, in the smallest blocks that hold them.
-fn write_array<T: Value>(full: [StoredBlock], leftover: [u64], values: [T]) -> Compressed {
+fn write_array<T: Value>(full: [StoredBlock], leftover: Leftover, values: [T]) -> Compressed {
   proved require every stored in full { stored.is_full(T.precision) }
-  proved require leftover.size < block_length and packing.all_fit(leftover, T.precision.width())
+  proved require packing.all_fit(leftover, T.precision.width())
   proved require full.size * block_length + leftover.size + values.size <= 1 << 56
 
   spec added = leftover + patterns_of(values)
@@ -540,8 +544,8 @@ fn write_array<T: Value>(full: [StoredBlock], leftover: [u64], values: [T]) -> C
 }
 
 // Returns one block's share of the leftover patterns and the values that follow them.
-fn patterns_for<T: Value>(index: Size, leftover: [u64], values: [T]) -> List<u64> {
-  proved require leftover.size < block_length and index < block_count(leftover.size + values.size)
+fn patterns_for<T: Value>(index: Size, leftover: Leftover, values: [T]) -> BlockPatterns {
+  require index < block_count(leftover.size + values.size)
   proved require packing.all_fit(leftover, T.precision.width())
 
   claim result == block_of(leftover + patterns_of(values), index)
