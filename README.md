@@ -83,6 +83,20 @@ bench/main.stet measured these, for ten million floats on one core of a Xeon:
 
 Appending 1,000 prices to ten million took 30 ms, where compressing them all took 213 ms.
 
+## What shrinks poorly
+These columns come back exactly, but take more bytes than you might expect. The sizes are for a
+block of 1,024 F64s, which would take 8,192 bytes as they are.
+
+- **Two different far-off markers in a block,** such as -9999 and 9999, since only one can be the
+  filler. Temperatures that take 918 bytes with one marker take 2,317 with both.
+- **A clock with a long pause inside a block.** Four readings a second take 21 bytes, or 3,085 if
+  they stop for a day.
+- **Decimals of 16 digits or more,** such as timestamps to the microsecond. Those take 6,152 bytes
+  when they're about a second apart, and 405 if they're only to the millisecond.
+- **Decimals that were widened from 32 bits, or computed by multiplying by 0.1.** Temperatures that
+  take 781 bytes take 2,826 if they were widened, and 4,781 if they were multiplied. So store F32s
+  as F32s, and divide by 10.
+
 ## What's proved
 - **The round trip.** Decompressing what was compressed, as the same type, always succeeds and gives
   the same bits in the same order. That holds for any array of any of the four types (proved.stet).
