@@ -19,8 +19,8 @@ None.
 8. Appending gives an array that holds the stored floats and then the new ones, in order.
 9. Appending leaves every full block that was stored with its very bytes, whoever wrote them.
 10. The report that appending gives is the one that its bytes give later.
-11. A program that makes any of the calls, with any of the four types, can be released. It then gives
-    the answers that it gave before.
+11. A program that makes any of the calls, with any of the four types, can be released. It then
+    gives the answers that it gave before.
 
 ## Other rules
 - Every NaN is kept through bit patterns, as u64s or u32s. If stored bytes hold a NaN that an F64 or
