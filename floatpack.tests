@@ -1,4 +1,5 @@
 import random
+import ./tests/calls { round_trip }
 
 const negative_zero: u64 = 0x8000_0000_0000_0000
 
@@ -34,18 +35,6 @@ fn typed(count: Size, low: Int, high: Int, places: Int) -> List<Text> {
 
 fn doubles(texts: [Text]) -> List<F64> { texts.map(text => text.to_float() else panic("{text}")) }
 fn singles(texts: [Text]) -> List<F32> { texts.map(text => text.to_f32() else panic("{text}")) }
-
-// Checks all that should be true of any input, and returns the blocks' reports.
-fn round_trip<T: Value>(values: [T]) -> List<BlockReport> {
-  Compressed { bytes, report } = compress(values)
-  expect decompress<T>(bytes).map(value => value.pattern()) == values.map(value => value.pattern())
-  expect inspect(bytes) == report
-  expect report.blocks.sum(each => each.count) == values.size
-
-  header_size = if values.size < 128 { 5 } else if values.size < 16_384 { 6 } else { 7 }
-  expect bytes.size == header_size + report.blocks.sum(each => each.size)
-  report.blocks
-}
 
 test "a raw block, worked by hand" {
   expect compress([F32(1.0)]).bytes == ['F', 'P', 1, 4, 1, 0, 0x00, 0x00, 0x80, 0x3f, 0, 0]

@@ -1,35 +1,27 @@
 import floatpack { Compressed, append, compress, decompress, inspect }
 import random
-import ./columns { Sources, clock, meter_in_version_1, mixture }
-
-fn temperatures(start: Size, end: Size) -> List<F64> {
-  List.filled_by(end - start, i => F64(200 + 37 * (start + i) % 64) / 10.0)
-}
-
-fn lines(array: Compressed) -> List<Text> {
-  expect inspect(array.bytes) == array.report
-  array.report.blocks.map(block => "{block}")
-}
+import ./calls { append_as, compress_as, inspected, lines }
+import ./columns { Sources, clock, meter, meter_in_version_1, mixture, temperatures }
 
 const full_line = "1,024 floats in 781 bytes: integers times 1e-1, 6 bits each, 0 exceptions"
 
 test "new floats fill up a short block" {
-  stored = compress(temperatures(0, 1000)).bytes
-  longer = append(stored, temperatures(1000, 1024))
+  stored = compress(temperatures(1000)).bytes
+  longer = append(stored, temperatures(1024)[1000..])
   expect stored.size == 769 and longer.bytes.size == 787
-  expect lines(longer) == [full_line]
-  expect decompress<F64>(longer.bytes) == temperatures(0, 1024)
+  expect lines(inspected(longer)) == [full_line]
+  expect decompress<F64>(longer.bytes) == temperatures(1024)
 }
 
 test "the floats that don't fit go into new blocks" {
-  longer = append(compress(temperatures(0, 1000)).bytes, temperatures(1000, 2100))
+  longer = append(compress(temperatures(1000)).bytes, temperatures(2100)[1000..])
   expect longer.bytes.size == 1620
-  expect lines(longer) == [
+  expect lines(inspected(longer)) == [
     full_line,
     full_line,
     "52 floats in 52 bytes: integers times 1e-1, 6 bits each, 0 exceptions",
   ]
-  expect decompress<F64>(longer.bytes) == temperatures(0, 2100)
+  expect decompress<F64>(longer.bytes) == temperatures(2100)
 }
 
 test "a clock that grows by one float at a time stays one series" {
@@ -38,17 +30,17 @@ test "a clock that grows by one float at a time stays one series" {
   for time in clock(200)[100..] { array = append(array.bytes, [time]) }
 
   expect array.bytes.size == 27
-  expect lines(array)
+  expect lines(inspected(array))
     == ["200 floats in 21 bytes: a series of integers times 1e-2, 0 bits each, 0 exceptions"]
   expect decompress<F64>(array.bytes) == clock(200)
 }
 
 test "a full block from an earlier release isn't searched again" {
-  readings = List.filled_by(2048, i => F64(4_812_345 + 200 * i + i * i % 7) / 1000.0)
+  readings = meter(2048)
   stored = meter_in_version_1()
   longer = append(stored, readings[1024..])
   expect longer.bytes.size == 2728 and longer.bytes[6..2323] == stored[6..]
-  expect lines(longer) == [
+  expect lines(inspected(longer)) == [
     "1,024 floats in 2317 bytes: integers times 1e-3, 18 bits each, 0 exceptions",
     "1,024 floats in 405 bytes: a series of integers times 1e-3, 3 bits each, 0 exceptions",
   ]
@@ -67,14 +59,14 @@ test "appending no floats gives back the bytes that went in" {
 test "the stored array may be empty" {
   empty = compress(List<F64>()).bytes
   expect empty.size == 5
-  expect append(empty, temperatures(0, 1000)) == compress(temperatures(0, 1000))
+  expect append(empty, temperatures(1000)) == compress(temperatures(1000))
 }
 
 test "patterns can follow floats, but the other precision can't" {
-  narrow = temperatures(0, 600).map(value => F32(value))
+  narrow = temperatures(600).map(value => F32(value))
   longer = append(compress(narrow[..500]).bytes, narrow[500..].map(value => value.bits()))
   expect longer.bytes.size == 469
-  expect lines(longer)
+  expect lines(inspected(longer))
     == ["600 floats in 463 bytes: integers times 1e-1, 6 bits each, 0 exceptions"]
   expect decompress<F32>(longer.bytes) == narrow
 
@@ -84,8 +76,8 @@ test "patterns can follow floats, but the other precision can't" {
 }
 
 test "bytes that are cut short, or go on too long, are refused" {
-  stored = compress(temperatures(0, 1000)).bytes
-  for values in [temperatures(1000, 1001), List<F64>()] {
+  stored = compress(temperatures(1000)).bytes
+  for values in [copy temperatures(1001)[1000..], List<F64>()] {
     expect append(stored[..768], values) fails :truncated
     expect append(stored + [0], values) fails :trailing_bytes
   }
@@ -95,7 +87,7 @@ test "bytes that are cut short, or go on too long, are refused" {
 }
 
 test "a full block that's damaged is refused, and not carried over" {
-  var stored = compress(temperatures(0, 3000)).bytes
+  var stored = compress(temperatures(3000)).bytes
   stored[6 + 781 + 1] = 23  // Too many places.
   expect append(stored, [20.0]) fails :bad_block(1)
 }
@@ -116,12 +108,12 @@ test "floats can follow a stored NaN that their type would change" {
 
 test "the version is the first that has all of the longer array's blocks" {
   // A new block raises it, and a block that's carried over keeps it up.
-  expect append(compress(temperatures(0, 1024)).bytes, clock(100)).bytes[2] == 2
-  expect append(compress(clock(1024)).bytes, temperatures(0, 100)).bytes[2] == 2
+  expect append(compress(temperatures(1024)).bytes, clock(100)).bytes[2] == 2
+  expect append(compress(clock(1024)).bytes, temperatures(100)).bytes[2] == 2
 
   // It falls if the only series was the short block, and that's now something else.
-  stored = compress(temperatures(0, 1024) + List.filled_by(64, i => F64(200 + i) / 10.0)).bytes
-  expect stored[2] == 2 and append(stored, temperatures(0, 900)).bytes[2] == 1
+  stored = compress(temperatures(1024) + List.filled_by(64, i => F64(200 + i) / 10.0)).bytes
+  expect stored[2] == 2 and append(stored, temperatures(900)).bytes[2] == 1
   expect append(wasteful, [0.0]) == compress([0.0, 0.0, 0.0])
 }
 
@@ -131,21 +123,21 @@ test "appending in pieces gives what compressing the whole column does" (
 ) {
   var rng = random.new(seed)
   for float_width in [32, 64] {
-    var patterns = List<u64>(), array = columns.compress([], float_width)
+    var patterns = List<u64>(), array = compress_as([], float_width)
     for _ in 0..4 {
       // A piece often ends within a float of a block's end.
       room = 1024 - patterns.size % 1024
       count = [rng.below(4), rng.below(1500), room - 1 + rng.below(3)][rng.below(3)]
       piece = mixture(sources[rng.below(sources.size)..], count, float_width, edit rng)
       patterns.extend(piece)
-      array = columns.append(array.bytes, piece, float_width)
-      expect array == columns.compress(patterns, float_width)
+      array = append_as(array.bytes, piece, float_width)
+      expect array == compress_as(patterns, float_width)
     }
   }
 }
 
 test "the blocks move along when the count needs another byte" {
   (before, after) = each((127, 128), (16_383, 16_384), (15_360, 16_384), (100, 16_385))
-  stored = compress(temperatures(0, before)).bytes
-  expect append(stored, temperatures(before, after)) == compress(temperatures(0, after))
+  stored = compress(temperatures(before)).bytes
+  expect append(stored, temperatures(after)[before..]) == compress(temperatures(after))
 }

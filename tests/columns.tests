@@ -1,6 +1,5 @@
-// Draws columns of floats, as bit patterns, for the other tests.
+// Columns of floats for the other tests. The drawn ones come as bit patterns.
 
-import floatpack
 import random { Rng }
 
 pub type Source =
@@ -51,31 +50,19 @@ pub fn pattern_of(value: F64, float_width: Int) -> u64 {
   if float_width == 32 { F32(value).bits() } else { value.bits() }
 }
 
-pub fn compress(patterns: [u64], float_width: Int) -> floatpack.Compressed {
-  if float_width == 32 {
-    floatpack.compress(patterns.map(pattern => u32(pattern)))
-  } else {
-    floatpack.compress(patterns)
-  }
-}
-
-pub fn append(bytes: [u8], patterns: [u64], float_width: Int) -> floatpack.Compressed {
-  if float_width == 32 {
-    floatpack.append(bytes, patterns.map(pattern => u32(pattern)))
-  } else {
-    floatpack.append(bytes, patterns)
-  }
-}
-
 pub fn clock(count: Size) -> List<F64> {
   List.filled_by(count, i => 1_798_761_600.0 + F64(i) / 4.0)
 }
 
-pub fn meter() -> List<F64> {
-  List.filled_by(1024, i => F64(4_812_345 + 200 * i + i * i % 7) / 1000.0)
+pub fn temperatures(count: Size) -> List<F64> {
+  List.filled_by(count, i => F64(200 + 37 * i % 64) / 10.0)
 }
 
-// These are the bytes that version 1 wrote: 3 places, 18 bits and a base of 4,812,345.
+pub fn meter(count: Size) -> List<F64> {
+  List.filled_by(count, i => F64(4_812_345 + 200 * i + i * i % 7) / 1000.0)
+}
+
+// The bytes that version 1 wrote for 1,024 readings: 3 places, 18 bits and a base of 4,812,345.
 pub fn meter_in_version_1() -> List<u8> {
   var bytes: List<u8> = ['F', 'P', 1, 8, 0x80, 8, 1, 3, 18]
   bytes.put_le64(4_812_345)
@@ -86,13 +73,4 @@ pub fn meter_in_version_1() -> List<u8> {
   }
 
   bytes
-}
-
-// Expects the floats to come back, and their bytes to give the same report. Returns its blocks.
-pub fn round_trip<T: floatpack.Value>(values: [T]) -> List<floatpack.BlockReport> {
-  floatpack.Compressed { bytes, report } = floatpack.compress(values)
-  expect floatpack.decompress<T>(bytes).map(value => value.pattern())
-    == values.map(value => value.pattern())
-  expect floatpack.inspect(bytes) == report
-  report.blocks
 }

@@ -1,5 +1,6 @@
 import floatpack { BlockReport, Filler, compress, decompress, inspect }
-import ./columns { meter, round_trip }
+import ./calls { lines, round_trip }
+import ./columns { meter, temperatures }
 
 // Ten F32s, of which those at 0, 3, 4 and 9 are -9999. The others are a series with 1 place, 0
 // bits, a base of 5 and a step of 2, whose fourth is replaced by an infinity.
@@ -79,13 +80,9 @@ test "a filler prints as a float of its own precision" {
 
 const nan: u64 = 0x7ff8_0000_0000_0000
 
-fn temperatures() -> List<F64> { List.filled_by(1024, i => F64(200 + 37 * i % 64) / 10.0) }
-
 fn with_gaps<T: Plain + Copy>(values: [T], gap: T, period: Int) -> List<T> {
   List.filled_by(values.size, i => if i % period == 0 { gap } else { values[i] })
 }
-
-fn lines<T: floatpack.Value>(values: [T]) -> List<Text> { round_trip(values).map(each => "{each}") }
 
 test "temperatures that jump about have the bytes and the line that version 1 gave them" {
   // 1 place, 6 bits and a base of 200.
@@ -95,29 +92,30 @@ test "temperatures that jump about have the bytes and the line that version 1 ga
     bytes.extend(u32(codes).le_bytes()[..3])
   }
 
-  expect compress(temperatures()).bytes == bytes + [0, 0]
-  expect lines(temperatures())
+  expect compress(temperatures(1024)).bytes == bytes + [0, 0]
+  expect lines(round_trip(temperatures(1024)))
     == ["1,024 floats in 781 bytes: integers times 1e-1, 6 bits each, 0 exceptions"]
 }
 
 test "NaNs among temperatures are the filler" {
-  values = with_gaps(temperatures(), F64.nan(), 3)
+  values = with_gaps(temperatures(1024), F64.nan(), 3)
   expect round_trip(values)[0].filler == Filler { pattern: nan, precision: :double, count: 342 }
-  expect lines(values) == [
+  expect lines(round_trip(values)) == [
     "1,024 floats in 662 bytes: integers times 1e-1, 6 bits each, 0 exceptions, "
       + "filler NaN for 342 floats",
   ]
 }
 
 test "a few -9999s are the filler, and widen nothing" {
-  expect lines(with_gaps(temperatures().map(value => F32(value)), F32(-9999.0), 100)) == [
+  values = with_gaps(temperatures(1024).map(value => F32(value)), F32(-9999.0), 100)
+  expect lines(round_trip(values)) == [
     "1,024 floats in 906 bytes: integers times 1e-1, 6 bits each, 0 exceptions, "
       + "filler -9999 for 11 floats",
   ]
 }
 
 fn meter_with_gaps() -> List<u64> {
-  var patterns = with_gaps(meter().map(value => value.bits()), nan, 10)
+  var patterns = with_gaps(meter(1024).map(value => value.bits()), nan, 10)
   (patterns[7], patterns[501]) = ((-0.0).bits(), nan + 1)
   patterns
 }
@@ -158,7 +156,7 @@ test "one float over and over is the filler, unless a method takes less" {
     [0, 0, 0],
   ])
 
-  expect lines(pies) == [
+  expect lines(round_trip(pies)) == [
     "1,024 floats in 140 bytes: raw, 64 bits each, 0 exceptions, "
       + "filler 3.141592653589793 for 1,024 floats",
   ]
@@ -168,7 +166,7 @@ test "one float over and over is the filler, unless a method takes less" {
 }
 
 test "one block with a filler makes the array version 2, wherever it is" {
-  (plain, filled) = (temperatures(), with_gaps(temperatures(), F64.nan(), 3))
+  (plain, filled) = (temperatures(1024), with_gaps(temperatures(1024), F64.nan(), 3))
   expect compress(plain + plain).bytes[2] == 1
   for values in [filled + plain, plain + filled] {
     expect compress(values).bytes[2] == 2 and round_trip(values).size == 2

@@ -2,14 +2,15 @@
 
 import floatpack
 import random { Rng }
-import ./columns { Source, Sources, append, compress, mixture }
+import ./calls { after_header, append_as, compress_as }
+import ./columns { Source, Sources, mixture }
 import ./plain_reader { Contents }
 
 fn check_written(sources: [Source], count: Size, seed: Int) {
   var rng = random.new(seed)
   for float_width in [32, 64] {
     patterns = mixture(sources, count, float_width, edit rng)
-    floatpack.Compressed { bytes, report } = compress(patterns, float_width)
+    floatpack.Compressed { bytes, report } = compress_as(patterns, float_width)
     expect plain_reader.read(bytes) == Contents { patterns, report }
   }
 }
@@ -34,11 +35,6 @@ test "FORMAT.md is enough to read several blocks of each method" {
   check_written([:series(2, 6, 1), :constant(-9999.0), :constant(F64.nan())], 2100, 8)
 }
 
-// Returns the bytes after a header whose count takes one byte or two.
-fn blocks_of(patterns: [u64], float_width: Int) -> List<u8> {
-  compress(patterns, float_width).bytes[if patterns.size < 128 { 5 } else { 6 }..]
-}
-
 test "a block's bytes don't depend on the blocks around it" (
   first: Sources,
   second: Sources,
@@ -49,8 +45,8 @@ test "a block's bytes don't depend on the blocks around it" (
   for float_width in [32, 64] {
     full = mixture(first, 1024, float_width, edit rng)
     rest = mixture(second, count, float_width, edit rng)
-    expect blocks_of(full + rest, float_width)
-      == blocks_of(full, float_width) + blocks_of(rest, float_width)
+    expect after_header(compress_as(full + rest, float_width))
+      == after_header(compress_as(full, float_width)) + after_header(compress_as(rest, float_width))
   }
 }
 
@@ -91,7 +87,7 @@ test "both readers agree after any bit is flipped, and refuse bytes that are cut
   set_time_limit(120s)
   var rng = random.new(seed)
   for float_width in [32, 64] {
-    bytes = compress(mixture(sources, rng.below(14), float_width, edit rng), float_width).bytes
+    bytes = compress_as(mixture(sources, rng.below(14), float_width, edit rng), float_width).bytes
     for at in 0..bytes.size {
       expect floatpack.inspect(bytes[..at]) fails :truncated
       for bit in 0..8 {
@@ -210,7 +206,7 @@ fn refusal(bytes: [u8], float_width: Int) -> floatpack.Error? {
 
 // Expects appending to do what README.md says, as the plain reader sees it.
 fn check_appended(bytes: [u8], patterns: [u64], float_width: Int) {
-  longer = append(bytes, patterns, float_width) catch error {
+  longer = append_as(bytes, patterns, float_width) catch error {
     expect refusal(bytes, float_width) == error
     if error is not :wrong_precision(_) {
       expect floatpack.inspect(bytes) fails same and same == error
@@ -229,17 +225,13 @@ fn check_appended(bytes: [u8], patterns: [u64], float_width: Int) {
   }
 
   full = before.report.blocks.filter(each => each.count == 1024)
-  carried = blocks_in(bytes, before.report)[..full.sum(each => each.size)]
-  searched = compress(all[1024 * full.size..], float_width)
-  expect blocks_in(longer.bytes, longer.report)
-    == carried + blocks_in(searched.bytes, searched.report)
+  stored = after_header(floatpack.Compressed { bytes, report: before.report })
+  carried = stored[..full.sum(each => each.size)]
+  searched = compress_as(all[1024 * full.size..], float_width)
+  expect after_header(longer) == carried + after_header(searched)
 
   is_new = longer.report.blocks.any(each => each.method is :series(_) or each.filler is not none)
   expect longer.bytes[2] == if is_new { 2 } else { 1 }
-}
-
-fn blocks_in(bytes: [u8], report: floatpack.Report) -> [u8] {
-  bytes.last_items(report.blocks.sum(each => each.size))
 }
 
 // Puts a full block of raw noise before the only block. It lists a float that its code gives back,
@@ -275,7 +267,7 @@ test "appending agrees with the plain reader after any bit is flipped, or the by
   var rng = random.new(1)
   float_width = each(32, 64)
   patterns = mixture([:series(2, 6, 1), :constant(F64.nan())], 40, float_width, edit rng)
-  bytes = compress(patterns, float_width).bytes
+  bytes = compress_as(patterns, float_width).bytes
   added = patterns[..each(0, 2)]
   for at in 0..bytes.size {
     check_appended(bytes[..at], added, float_width)

@@ -1,5 +1,6 @@
 import floatpack { BlockReport, compress, decompress, inspect }
-import ./columns { clock, meter, meter_in_version_1, round_trip }
+import ./calls { lines, round_trip }
+import ./columns { clock, meter, meter_in_version_1 }
 
 // 1 place, 2 bits, a base of 50 and a least step of -1. The codes are 1, 3, 1, 0 and 2, so the
 // integers are 51, 53, 53, 52 and 53. -0.0 is at position 2.
@@ -108,14 +109,14 @@ test "a meter takes the bits that its steps vary by, in either direction" {
     size: 405,
   }
 
-  expect round_trip(meter()) == [expected]
-  expect round_trip(meter().reversed()) == [expected]
+  expect round_trip(meter(1024)) == [expected]
+  expect round_trip(meter(1024).reversed()) == [expected]
 }
 
 test "a meter that was stored as decimals is still read, and reported as it was" {
   bytes = meter_in_version_1()
-  expect bytes.size == 2323 and decompress<F64>(bytes) == meter()
-  expect inspect(bytes).blocks.map(block => "{block}")
+  expect bytes.size == 2323 and decompress<F64>(bytes) == meter(1024)
+  expect lines(inspect(bytes).blocks)
     == ["1,024 floats in 2317 bytes: integers times 1e-3, 18 bits each, 0 exceptions"]
 }
 

@@ -2,7 +2,8 @@
 // version 1, so don't update them from this one.
 
 import random
-import ./columns { Source, compress, mixture }
+import ./calls { compress_as }
+import ./columns { Source, mixture }
 
 const prices = Source.decimals(2, 5)
 
@@ -27,7 +28,7 @@ fn fingerprints(sources: [Source]) -> List<(Int, u16)> {
   var rng = random.new(1), found = List<(Int, u16)>()
   for count in [5, 60, 1100] {
     for float_width in [32, 64] {
-      bytes = compress(mixture(sources, count, float_width, edit rng), float_width).bytes
+      bytes = compress_as(mixture(sources, count, float_width, edit rng), float_width).bytes
       var hash = u16(0)
       for byte in bytes { hash = hash *% 40_503 +% u16(byte) }
       found.push((bytes.size, hash))
