@@ -50,6 +50,32 @@ pub fn pattern_of(value: F64, float_width: Int) -> u64 {
   if float_width == 32 { F32(value).bits() } else { value.bits() }
 }
 
+pub const negative_zero: u64 = 0x8000_0000_0000_0000
+
+// Both zeros, the infinities, the ends of the range, and quiet and signaling NaNs of both signs.
+pub const odd_doubles: List<u64> = [
+  0,
+  negative_zero,
+  0x7ff0_0000_0000_0000,
+  0xfff0_0000_0000_0000,
+  1,
+  0x7fef_ffff_ffff_ffff,
+  0x7ff8_0000_0000_0000,
+  0xfff8_0000_0000_0000,
+  0x7ff0_0000_0000_07a2,
+  0xffff_ffff_ffff_ffff,
+]
+
+pub const odd_singles: List<u32> = [
+  0, 0x8000_0000, 0x7f80_0000, 0xff80_0000, 1, 0x7f7f_ffff,
+  0x7fc0_0000, 0xffc0_0000, 0x7f80_07a2, 0xffff_ffff,
+]
+
+pub fn noise(count: Size) -> List<u64> {
+  var rng = random.new(1)
+  List.filled_by(count, _ => rng.next())
+}
+
 pub fn clock(count: Size) -> List<F64> {
   List.filled_by(count, i => 1_798_761_600.0 + F64(i) / 4.0)
 }
