@@ -1,7 +1,9 @@
 import floatpack { Compressed, append, compress, decompress, inspect }
-import random
-import ./calls { append_as, compress_as, inspected, lines }
+import random { Rng }
+import ./calls { after_header, append_as, compress_as, inspected, lines }
 import ./columns { Sources, clock, meter, meter_in_version_1, mixture, temperatures }
+import ./drawn_fields { draw_stream }
+import ./plain_reader { Contents }
 
 const full_line = "1,024 floats in 781 bytes: integers times 1e-1, 6 bits each, 0 exceptions"
 
@@ -140,4 +142,89 @@ test "the blocks move along when the count needs another byte" {
   (before, after) = each((127, 128), (16_383, 16_384), (15_360, 16_384), (100, 16_385))
   stored = compress(temperatures(before)).bytes
   expect append(stored, temperatures(after)[before..]) == compress(temperatures(after))
+}
+
+// Returns the error that decompressing as this precision gives. With patterns, that's the wrong
+// precision, or else the one that the report gives.
+fn refusal(bytes: [u8], float_width: Int) -> floatpack.Error? {
+  {
+    if float_width == 32 { _ = decompress<u32>(bytes) } else { _ = decompress<u64>(bytes) }
+  } catch error {
+    return error
+  }
+
+  none
+}
+
+// Expects appending to do what README.md says, as the plain reader sees it.
+fn check_appended(bytes: [u8], patterns: [u64], float_width: Int) {
+  longer = append_as(bytes, patterns, float_width) catch error {
+    expect refusal(bytes, float_width) == error
+    if error is not :wrong_precision(_) { expect inspect(bytes) fails same and same == error }
+
+    return
+  }
+
+  before = plain_reader.read(bytes) else panic("impossible bytes were appended to")
+  expect before.report.precision.width() == float_width
+  all = before.patterns + patterns
+  expect plain_reader.read(longer.bytes) == Contents { patterns: all, report: longer.report }
+  if patterns.is_empty() {
+    expect longer.bytes == bytes
+    return
+  }
+
+  full = before.report.blocks.filter(each => each.count == 1024)
+  stored = after_header(Compressed { bytes, report: before.report })
+  carried = stored[..full.sum(each => each.size)]
+  searched = compress_as(all[1024 * full.size..], float_width)
+  expect after_header(longer) == carried + after_header(searched)
+
+  is_new = longer.report.blocks.any(each => each.method is :series(_) or each.filler is not none)
+  expect longer.bytes[2] == if is_new { 2 } else { 1 }
+}
+
+// Puts a full block of raw noise before the only block. It lists a float that its code gives back,
+// so searching it again would change its bytes.
+fn after_wasteful_block(stream: [u8], edit rng: Rng) -> List<u8> {
+  float_size = Int(stream[3])
+  codes = List.filled_by(1024 * float_size, _ => u8.wrap(rng.next()))
+  concat([
+    stream[..4],
+    [0x80 | stream[4], 8, 0],
+    codes,
+    [1, 0, 0, 0],
+    codes[..float_size],
+    stream[5..],
+  ])
+}
+
+test "appending to blocks of drawn fields agrees with the plain reader" (
+  sources: Sources,
+  seed: u16,
+) {
+  var rng = random.new(seed)
+  for round in 0..20 {
+    stream = draw_stream(edit rng, 1 + rng.below(2))
+    bytes = if round < 2 { after_wasteful_block(stream, edit rng) } else { stream }
+    for float_width in [32, 64] {
+      check_appended(bytes, mixture(sources, rng.below(5), float_width, edit rng), float_width)
+    }
+  }
+}
+
+test "appending agrees with the plain reader after any bit is flipped, or the bytes are cut" {
+  var rng = random.new(1)
+  float_width = each(32, 64)
+  patterns = mixture([:series(2, 6, 1), :constant(F64.nan())], 40, float_width, edit rng)
+  bytes = compress_as(patterns, float_width).bytes
+  added = patterns[..each(0, 2)]
+  for at in 0..bytes.size {
+    check_appended(bytes[..at], added, float_width)
+    for bit in 0..8 {
+      var damaged = copy bytes
+      damaged[at] ^= u8(1) << bit
+      check_appended(damaged, added, float_width)
+    }
+  }
 }
