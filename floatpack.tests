@@ -1,7 +1,7 @@
 // What's true of the calls whichever method a block takes. tests/ has a file for each other topic.
 
 import ./tests/calls { round_trip }
-import ./tests/columns { negative_zero, noise, odd_doubles, odd_singles }
+import ./tests/columns { negative_zero, noise, odd_doubles, odd_singles, temperatures }
 
 test "a raw block, worked by hand" {
   expect compress([F32(1.0)]).bytes == ['F', 'P', 1, 4, 1, 0, 0x00, 0x00, 0x80, 0x3f, 0, 0]
@@ -72,6 +72,19 @@ test "bytes that are cut short anywhere, or go on too long, are refused" {
   for size in 0..bytes.size { expect decompress<u64>(bytes[..size]) fails :truncated }
   expect decompress<u64>(bytes + [0]) fails :trailing_bytes
   expect inspect(bytes + [0]) fails :trailing_bytes
+}
+
+test "a NaN that would change is refused before a later block that's cut short" {
+  var patterns = temperatures(2048).map(value => value.bits())
+  patterns[1000] = 0xfff8_0000_0000_0000
+  bytes = compress(patterns).bytes
+  expect bytes.size == 1578
+
+  cut = bytes[..bytes.size - 1]
+  expect decompress<F64>(cut) fails :nan_would_change(1000)
+  expect decompress<u64>(cut) fails :truncated
+  expect inspect(cut) fails :truncated
+  expect append(cut, [20.0]) fails :truncated
 }
 
 test "a failure names the block that's damaged" {

@@ -119,6 +119,27 @@ test "the version is the first that has all of the longer array's blocks" {
   expect append(wasteful, [0.0]) == compress([0.0, 0.0, 0.0])
 }
 
+test "the version falls when a filler no longer pays for its marks" {
+  stored = compress([19.99, 5.25, 120.0, -0.0, 74.5, 3.1, 42.42, 8.0])
+  expect stored.bytes.size == 41 and stored.bytes[2] == 2
+  expect stored.report.blocks[0].filler?.pattern == (-0.0).bits()
+
+  longer = append(stored.bytes, List.filled_by(100, i => F64(7919 * i % 10_000) / 100.0))
+  expect longer.bytes.size == 217 and longer.bytes[2] == 1
+  expect lines(inspected(longer))
+    == ["108 floats in 212 bytes: integers times 1e-2, 14 bits each, 1 exception"]
+}
+
+test "an empty array stays in version 2 until a float is appended" {
+  empty: List<u8> = [70, 80, 2, 8, 0]
+  expect decompress<F64>(empty) == [] and append(empty, List<F64>()).bytes == empty
+
+  longer = append(empty, [20.0])
+  expect longer.bytes == [70, 80, 1, 8, 1, 2, 0, 0, 48, 52, 64, 0, 0]
+  expect lines(inspected(longer))
+    == ["1 float in 8 bytes: a dictionary of 16 leading bits, 0 bits each, 0 exceptions"]
+}
+
 test "appending in pieces gives what compressing the whole column does" (
   sources: Sources,
   seed: u16,

@@ -114,6 +114,16 @@ test "a few -9999s are the filler, and widen nothing" {
   ]
 }
 
+test "infinities in a series of F32s are the filler, and a block of one float is raw" {
+  values = with_gaps(List.filled_by(1025, i => F32(1000.0 + F64(i) / 4.0)), F32.infinity(), 100)
+  expect compress(values).bytes.size == 801
+  expect lines(round_trip(values)) == [
+    "1,024 floats in 788 bytes: a series of integers times 1e-2, 5 bits each, 0 exceptions, "
+      + "filler Infinity for 11 floats",
+    "1 float in 7 bytes: raw, 32 bits each, 0 exceptions",
+  ]
+}
+
 fn meter_with_gaps() -> List<u64> {
   var patterns = with_gaps(meter(1024).map(value => value.bits()), nan, 10)
   (patterns[7], patterns[501]) = ((-0.0).bits(), nan + 1)

@@ -13,6 +13,13 @@ test "an impossible header is refused" {
   expect inspect(['F', 'P', 1, 8, 1, 9]) fails :bad_block(0)
 }
 
+test "the version is checked at once, and the precision only once the header is whole" {
+  expect decompress<F64>([70, 80, 3]) fails :unknown_format
+  expect decompress<F64>([70, 80, 1, 4]) fails :truncated
+  expect decompress<F64>([70, 80, 1, 4, 1]) fails :wrong_precision(:single)
+  expect inspect([70, 80, 1, 4, 1]) fails :truncated
+}
+
 test "a count in more bytes than it needs is refused" {
   expect inspect(['F', 'P', 1, 8, 0x80, 0]) fails :unknown_format
   expect decompress<F64>(concat([
