@@ -1,4 +1,4 @@
-// The decimal method, which stores 19.99 as the digits 1999, in a block that has two places.
+// The decimal method, which stores 19.99 as the digits 1999, in a body that has two places.
 //
 // Digits and powers of ten are kept small enough to be exact in an F64. Dividing one by the other
 // then gives the float nearest to the decimal, which is the one that parsing it gave.
@@ -45,7 +45,7 @@ pub fn Sweep.new(patterns: [u64], precision: Precision, span: Span) -> Sweep {
   Sweep { start: guess_places(values, precision).clamp(span.fewest, span.most), values, span }
 }
 
-// Returns the scale that gives the smallest block, if that's under `limit` bytes.
+// Returns the scale that gives the smallest body, if that's under `limit` bytes.
 //
 // It starts from a guess and works outward, and stops in each direction once the floats that can
 // only be exceptions from there on would cost too much. So a bad guess costs time, but no bytes.
@@ -131,12 +131,12 @@ fn Best.consider(edit self, values: [F64], precision: Precision, places: Places)
 
     end = stride_end(tally.seen, values.size)
     tally = tally.plus(values[tally.seen..end], precision, power)
-    if tally.block_size(values.size, precision) >= @size { return tally }
+    if tally.body_size(values.size, precision) >= @size { return tally }
   }
 
   if tally.exact > 0 {
     @scale = Scale { places, base: tally.lowest, width: tally.width() }
-    @size = tally.block_size(values.size, precision)
+    @size = tally.body_size(values.size, precision)
   }
 
   tally
@@ -191,8 +191,8 @@ inline fn Tally.plus_each(self, values: [F64], precision: Precision, power: Powe
 
 fn Tally.width(self) -> Width { max(@highest - @lowest, 0).bit_width() }
 
-// Returns the size of a block of `count` floats, if those still to come cost nothing more.
-fn Tally.block_size(self, count: Count, precision: Precision) -> Int {
+// Returns the size of a body of `count` floats, if those still to come cost nothing more.
+fn Tally.body_size(self, count: Count, precision: Precision) -> Int {
   Shape {
     precision,
     count,
@@ -202,7 +202,7 @@ fn Tally.block_size(self, count: Count, precision: Precision) -> Int {
   }.size()
 }
 
-// Returns the least that a block with this many exceptions can take.
+// Returns the least that a body with this many exceptions can take.
 pub fn least_size(exception_count: Count, precision: Precision) -> Int {
   Shape { precision, count: 0, parameter_size, width: 0, exception_count }.size()
 }

@@ -1,8 +1,8 @@
 // The dictionary method, for floats that use their full precision. Their low bits are noise, but
-// the sign, the exponent and the first few bits of the fraction take only a few values in a block.
+// the sign, the exponent and the first few bits of the fraction take only a few values in a body.
 //
 // A float is cut into a prefix, a suffix and some low bits that are zero. Its code is the prefix's
-// index in the dictionary, and then the suffix. Leaving out the zeros is what shrinks a block of
+// index in the dictionary, and then the suffix. Leaving out the zeros is what shrinks a body of
 // NaNs, or of F32s that were widened to F64s. A float that has too few of them is an exception.
 
 must not panic
@@ -33,7 +33,7 @@ pub type Dictionary {
     and suffix_width + zero_width < 64
     and index_width + suffix_width <= 64
 
-// The floats in a block that share a prefix.
+// The floats in a body that share a prefix.
 data Group { prefix: u16, count: u16 }
 
 spec fn total(groups: [Group]) -> Int { groups.sum(group => Int(group.count)) }
@@ -45,7 +45,7 @@ inline fn Group.from_key(key: u32) -> Group {
   Group { prefix: u16(key % 0x1_0000), count: u16(key / 0x1_0000) }
 }
 
-// Returns the dictionary that gives the smallest block, if that's under `limit` bytes.
+// Returns the dictionary that gives the smallest body, if that's under `limit` bytes.
 pub fn search(patterns: [u64], precision: Precision, limit: Int) -> Dictionary? {
   require patterns.size <= block_length
 
@@ -78,7 +78,7 @@ pub fn search(patterns: [u64], precision: Precision, limit: Int) -> Dictionary? 
   best.dictionary
 }
 
-// Whether too few floats end in as many zeros as a block of under `limit` bytes has to drop. That's
+// Whether too few floats end in as many zeros as a body of under `limit` bytes has to drop. That's
 // so of most decimals, and is far quicker to see than how many zeros each has.
 simd fn is_hopeless(patterns: [u64], precision: Precision, limit: Int) -> Bool {
   require patterns.size <= block_length
@@ -90,7 +90,7 @@ simd fn is_hopeless(patterns: [u64], precision: Precision, limit: Int) -> Bool {
   lacking * (2 + precision.size()) >= limit
 }
 
-// Returns the least that a block can take, if only `kept_count` of its floats end in these zeros.
+// Returns the least that a body can take, if only `kept_count` of its floats end in these zeros.
 fn least_size(count: Count, kept_count: Count, precision: Precision, zeros: ZeroWidth) -> Int {
   require kept_count <= count
 

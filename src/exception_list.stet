@@ -1,4 +1,4 @@
-// The floats in a block that their codes don't give back, which are stored whole.
+// The floats in a body that their codes don't give back, which are stored whole.
 
 must not panic
 
@@ -9,7 +9,7 @@ import ./packing
 
 pub data Exception { position: u16, pattern: u64 }
 
-// Whether a block of `count` floats could have these exceptions.
+// Whether a body of `count` floats could have these exceptions.
 pub spec fn fits(exceptions: [Exception], count: Int, precision: Precision) -> Bool {
   exceptions.size <= count and are_apart(exceptions) and every exception in exceptions {
     exception.position < count and exception.pattern <= packing.mask(precision.width())

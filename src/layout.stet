@@ -1,4 +1,5 @@
-// What every block has in common, whichever method it takes.
+// What every block and every body has in common, whichever method it takes. As in FORMAT.md, a
+// block is a body, or else a filler and then a body.
 
 must not panic
 
@@ -7,13 +8,13 @@ import ./packing { Width }
 
 pub const block_length = 1024
 
-// A number of values in one block.
+// A number of floats in one block, or in its body.
 pub type Count = Int where 0 <= it <= block_length
 
 // A block breaks a rule in FORMAT.md.
 pub data Impossible {}
 
-// All that a block's size depends on, so that a search can price a block without making it.
+// All that a body's size depends on, so that a search can price a body without making it.
 pub data Shape {
   precision: Precision,
   count: Count,
@@ -22,7 +23,7 @@ pub data Shape {
   exception_count: Count,
 }
 
-// Returns the block's size in bytes. Three of them are its method's number and its exception count.
+// Returns the body's size in bytes. Three of them are its method's number and its exception count.
 pub fn Shape.size(self) -> Int {
   3
     + Int(@parameter_size)

@@ -1,4 +1,4 @@
-// The ways to turn a block's floats into codes, which are numbers of one width.
+// The ways to turn a body's floats into codes, which are numbers of one width.
 
 must not panic
 

@@ -26,7 +26,7 @@ pub type Width = Int where 0 <= it <= max_width
 // far its digits are above `base`.
 pub data Series { places: Places, base: Digits, least_step: Step, width: Width }
 
-// Returns the places that give the smallest block, if that's under `limit` bytes. The fewest win a
+// Returns the places that give the smallest body, if that's under `limit` bytes. The fewest win a
 // tie. Like the decimal search, it works outward from a guess.
 pub fn search(sweep: Sweep, precision: Precision, limit: Int) -> Places? {
   claim never panics
@@ -73,11 +73,11 @@ fn Best.consider(edit self, values: [F64], precision: Precision, places: Places)
     decreases values.size - tally.seen
 
     tally = tally.advanced(values, precision, power)
-    if not @loses_to(tally.block_size(values.size, precision), places) { return tally }
+    if not @loses_to(tally.body_size(values.size, precision), places) { return tally }
   }
 
   if tally.exact > 0 {
-    self = Best { places, size: tally.block_size(values.size, precision) }
+    self = Best { places, size: tally.body_size(values.size, precision) }
   }
 
   tally
@@ -169,8 +169,8 @@ pub fn Tally.exception_count(self) -> Count { @seen - @exact - @skipped }
 
 pub fn Tally.width(self) -> Width { max(@greatest_step - @least_step, 0).bit_width() }
 
-// Returns the size of a block of `count` floats, if those still to come cost nothing more.
-fn Tally.block_size(self, count: Count, precision: Precision) -> Int {
+// Returns the size of a body of `count` floats, if those still to come cost nothing more.
+fn Tally.body_size(self, count: Count, precision: Precision) -> Int {
   Shape {
     precision,
     count,

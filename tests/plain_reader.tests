@@ -70,7 +70,7 @@ fn read_count(edit input: Bits) -> Int {
   fail Refused {}
 }
 
-// What a block's method makes of its codes.
+// What a body's method makes of its codes.
 data Decoded { method: Method, width: Int, patterns: List<u64> }
 
 fn read_block(

@@ -5,7 +5,7 @@ import floatpack
 import random { Rng }
 import ./columns { Source, Sources, mixture, pattern_of }
 
-fn block_size(count: Int, parameters: Int, width: Int, exceptions: Int, float_width: Int) -> Int {
+fn body_size(count: Int, parameters: Int, width: Int, exceptions: Int, float_width: Int) -> Int {
   1 + parameters + (count * width).ceil_div(8) + 2 + exceptions * (2 + float_width / 8)
 }
 
@@ -33,14 +33,14 @@ fn spread(numbers: [Int]) -> Int {
 }
 
 fn decimal_size(count: Int, kept: [Int], float_width: Int) -> Int {
-  block_size(count, 10, spread(kept), count - kept.size, float_width)
+  body_size(count, 10, spread(kept), count - kept.size, float_width)
 }
 
 fn series_size(count: Int, kept: [Int], float_width: Int) -> Int {
   var steps = List<Int>()
   for at in 1..kept.size { steps.push(kept[at] - kept[at - 1]) }
   if kept.size < count { steps.push(0) }
-  block_size(count, 18, spread(steps), count - kept.size, float_width)
+  body_size(count, 18, spread(steps), count - kept.size, float_width)
 }
 
 fn dictionary_size(patterns: [u64], float_width: Int, prefix_width: Int, zeros: Int) -> Int {
@@ -59,7 +59,7 @@ fn dictionary_size(patterns: [u64], float_width: Int, prefix_width: Int, zeros: 
     width = index_width + float_width - prefix_width - zeros
     exceptions = patterns.size - commonest.first_items(entries).sum()
     smallest =
-      min(smallest, block_size(patterns.size, 3 + 2 * entries, width, exceptions, float_width))
+      min(smallest, body_size(patterns.size, 3 + 2 * entries, width, exceptions, float_width))
   }
 
   smallest
@@ -68,7 +68,7 @@ fn dictionary_size(patterns: [u64], float_width: Int, prefix_width: Int, zeros: 
 // In the order that wins a tie.
 type Kind = raw | decimal | dictionary | series
 
-// Returns the least that each kind of block can take, and the fewest places for such a series.
+// Returns the least that each kind of body can take, and the fewest places for such a series.
 fn least_sizes(patterns: [u64], float_width: Int) -> ([Int; 4], Int) {
   var decimal = Int.max_value(), dictionary = Int.max_value(), series = (Int.max_value(), 0)
   for places in -22..=22 {
@@ -84,7 +84,7 @@ fn least_sizes(patterns: [u64], float_width: Int) -> ([Int; 4], Int) {
     }
   }
 
-  raw = block_size(patterns.size, 0, float_width, 0, float_width)
+  raw = body_size(patterns.size, 0, float_width, 0, float_width)
   ([raw, decimal, dictionary, series.0], series.1)
 }
 
