@@ -7,7 +7,7 @@ import ./body as bodies { Body, Scope }
 import ./candidates
 import ./filler as fillers { Filler }
 import ./float { Precision }
-import ./layout { Count, block_length }
+import ./layout { Count, block_length, exception_size }
 import ./packing
 import ./survey
 
@@ -97,24 +97,33 @@ fn search(patterns: [u64], precision: Precision, size_alone: Size) -> Block? {
       }
     }
 
-    limit = match best {
-      some(found) => found.size() + Int(found.filler is some(filler) and pattern < filler.pattern)
-      none => size_alone
-    }
-
-    // Raw or a dictionary could have kept each filler too, for at most a code and an exception.
-    // That took no less than `size_alone`, so there's a limit to what they can save now.
-    most_saved = fillers.occurrences(patterns, pattern) * (2 + 2 * precision.size())
-    has_dictionary = size_alone - most_saved + filler_size < limit
-    if span is none and not has_dictionary { continue }
+    limit = if best is some(found) { found.limit_for(pattern) } else { size_alone }
+    body_limit = limit - filler_size
+    least = least_by_dictionary(size_alone, fillers.occurrences(patterns, pattern), precision)
+    scope = Scope { span, tries_dictionary: least < body_limit }
+    if scope.span is none and not scope.tries_dictionary { continue }
 
     others = fillers.others(patterns, pattern)
-    body = bodies.search(others, precision, limit - filler_size, Scope { span, has_dictionary })
-      else continue
+    body = bodies.search(others, precision, body_limit, scope) else continue
     best = Block { filler: Filler.new(pattern, patterns), body }
   }
 
   best
+}
+
+// Returns the size that a block with this filler has to be under, to take this block's place.
+fn Block.limit_for(self, pattern: u64) -> Int {
+  wins_tie = @filler is some(filler) and pattern < filler.pattern
+  if wins_tie { @size() + 1 } else { @size() }
+}
+
+// Returns the least that a dictionary, or raw, can take for the floats that a filler leaves.
+//
+// Such a body could hold the filler's floats too, if it gave each one a code and listed it as an
+// exception. It would then hold the whole block, so it would take at least `size_alone`.
+fn least_by_dictionary(size_alone: Size, filler_count: Count, precision: Precision) -> Int {
+  longest_code = precision.size()
+  size_alone - filler_count * (longest_code + exception_size(precision))
 }
 
 pub spec fn Block.holds(self, patterns: [u64]) -> Bool {

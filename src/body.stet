@@ -44,7 +44,7 @@ pub fn smallest(patterns: [u64], precision: Precision) -> Body {
 }
 
 // What's worth searching. A caller narrows it where it knows that the rest can't beat its limit.
-pub data Scope { span: Span? = Span {}, has_dictionary: Bool = true }
+pub data Scope { span: Span? = Span {}, tries_dictionary: Bool = true }
 
 // Returns the smallest body that holds these bit patterns, if that's under `limit` bytes. The
 // earlier method wins a tie.
@@ -73,7 +73,7 @@ pub fn search(patterns: [u64], precision: Precision, limit: Int, scope: Scope) -
     best.offer(encode(patterns, precision, :decimal(scale), scale.codes(patterns, precision)))
   }
 
-  if scope.has_dictionary and dictionary.search(patterns, precision, best.size) is some(found) {
+  if scope.tries_dictionary and dictionary.search(patterns, precision, best.size) is some(found) {
     best.offer(encode(patterns, precision, :dictionary(found), found.codes(patterns)))
   }
 
@@ -111,7 +111,7 @@ pub spec fn winner(patterns: [u64], precision: Precision, limit: Int, scope: Sco
   }
 
   by_two = min(by_raw, by_decimal)
-  by_dictionary = if scope.has_dictionary
+  by_dictionary = if scope.tries_dictionary
       and dictionary.search(patterns, precision, min(limit, by_two)) is some(found) {
     encode(patterns, precision, :dictionary(found), found.codes(patterns)).size()
   } else {

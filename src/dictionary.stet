@@ -10,7 +10,7 @@ must not panic
 import cursor { Cursor }
 import sorted/numbers
 import ./float { Precision }
-import ./layout { Count, Impossible, Shape, block_length }
+import ./layout { Count, Impossible, Shape, block_length, exception_size }
 import ./packing { Width }
 
 const max_prefix_width = 16
@@ -87,7 +87,7 @@ simd fn is_hopeless(patterns: [u64], precision: Precision, limit: Int) -> Bool {
   widest_code = 8 * limit / patterns.size
   zeros_needed = packing.mask(max(precision.width() - max_prefix_width - widest_code, 0))
   lacking = patterns.count(pattern => (pattern & zeros_needed) != 0)
-  lacking * (2 + precision.size()) >= limit
+  lacking * exception_size(precision) >= limit
 }
 
 // Returns the least that a body can take, if only `kept_count` of its floats end in these zeros.

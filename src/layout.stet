@@ -14,6 +14,9 @@ pub type Count = Int where 0 <= it <= block_length
 // A block breaks a rule in FORMAT.md.
 pub data Impossible {}
 
+// Returns the number of bytes in an exception: two for its position, and then its bit pattern.
+pub inline fn exception_size(precision: Precision) -> Int { 2 + precision.size() }
+
 // All that a body's size depends on, so that a search can price a body without making it.
 pub data Shape {
   precision: Precision,
@@ -28,5 +31,5 @@ pub fn Shape.size(self) -> Int {
   3
     + Int(@parameter_size)
     + packing.size(@count, @width)
-    + @exception_count * (2 + @precision.size())
+    + @exception_count * exception_size(@precision)
 }

@@ -8,7 +8,7 @@ must not panic
 
 import ./decimal { Places, Power, Span, Sweep, max_places }
 import ./float { Precision }
-import ./layout { Count, Shape, block_length }
+import ./layout { Count, Shape, block_length, exception_size }
 import ./series { Tally }
 
 // Returns the places at which a decimal body or a series might take under `limit` bytes, once one
@@ -61,6 +61,9 @@ simd fn hide(edit values: [F64], patterns: [u64], filler: u64) -> Int {
   count
 }
 
+// This many floats say too little about how often the rest will be exceptions.
+const small_sample = 64
+
 // `least_count` is the fewest floats that any of the fillers leaves.
 type Survey { least_count: Count, limit: Int, span: Span? }
 
@@ -80,7 +83,8 @@ fn Survey.consider(edit self, values: [F64], precision: Precision, places: Place
 
     // It's always safe to keep places, so stop if at this rate they won't be ruled out.
     exceptions_to_come = tally.exception_count() * (values.size - tally.seen) / tally.seen
-    if tally.seen > 64 and least + exceptions_to_come * (2 + precision.size()) < @limit { break }
+    expected = least + exceptions_to_come * exception_size(precision)
+    if tally.seen > small_sample and expected < @limit { break }
   }
 
   before = @span else Span { fewest: places, most: places }
