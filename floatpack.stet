@@ -12,17 +12,17 @@ part src/proofs/append, src/proofs/stream
 import cursor { Cursor }
 import leb128
 import ./src/block { Block }
-import ./src/decimal
 import ./src/float
 import ./src/layout { Impossible }
 import ./src/packing
+import ./src/scaling
 
 // F64, F32, u64 and u32 are Values.
 pub trait Value = float.Value
 pub type Precision = float.Precision
 
 // From -22 to 22.
-pub type Places = decimal.Places
+pub type Places = scaling.Places
 
 // Every block but the last holds this many floats.
 pub const block_length = layout.block_length

@@ -4,14 +4,16 @@
 must not panic
 
 import cursor { Cursor }
-import ./decimal { Places, Span, Sweep }
+import ./decimal
 import ./dictionary
 import ./exception_list { Exception }
 import ./float { Precision }
 import ./layout { Count, Impossible, Shape, block_length }
 import ./method as methods { Method }
 import ./packing
+import ./scaling { Places }
 import ./series
+import ./sweep { Span, Sweep }
 
 pub type Body {
   precision: Precision,

@@ -1,7 +1,4 @@
 // The decimal method, which stores 19.99 as the digits 1999, in a body that has two places.
-//
-// Digits and powers of ten are kept small enough to be exact in an F64. Dividing one by the other
-// then gives the float nearest to the decimal, which is the one that parsing it gave.
 
 must not panic
 
@@ -9,41 +6,18 @@ import cursor { Cursor }
 import ./float { Precision }
 import ./layout { Count, Impossible, Shape, block_length }
 import ./packing
-
-// 10^22 is the largest power of ten that an F64 holds exactly.
-pub const max_places = 22
-
-// An F64 keeps any decimal of 15 digits, but not every one of 16.
-pub const max_digits = 999_999_999_999_999
+import ./scaling { Digits, Places, Power, is_short, max_digits, to_float, to_int }
+import ./sweep { Sweep, stride_end }
 
 // This many bits hold the difference between any two Digits.
 const max_width = 51
 
 pub const parameter_size: u8 = 10
 
-// With -3 places, the digits count thousands.
-pub type Places = Int where -max_places <= it <= max_places
-
-// The places that a search tries.
-pub data Span { fewest: Places = -max_places, most: Places = max_places } where fewest <= most
-
-pub type Digits = Int where -max_digits <= it <= max_digits
 type Width = Int where 0 <= it <= max_width
 
 // A code is how far a value's digits are above `base`.
 pub data Scale { places: Places, base: Digits, width: Width }
-
-// What a search goes through: the floats, the places to try for them, and a guess at the best.
-pub data Sweep { values: List<F64>, span: Span, start: Places } where values.size <= block_length
-
-pub fn Sweep.new(patterns: [u64], precision: Precision, span: Span) -> Sweep {
-  require patterns.size <= block_length
-
-  claim result.values.size == patterns.size
-
-  values = search_values(patterns, precision)
-  Sweep { start: guess_places(values, precision).clamp(span.fewest, span.most), values, span }
-}
 
 // Returns the scale that gives the smallest body, if that's under `limit` bytes.
 //
@@ -72,53 +46,7 @@ pub fn search(sweep: Sweep, precision: Precision, limit: Int) -> Scale? {
   best.scale
 }
 
-// Returns the floats, with a NaN for each that no digits can give: -0.0 and those that aren't
-// finite. The search can then compare floats, which is faster than comparing their bits.
-pub simd fn search_values(patterns: [u64], precision: Precision) -> List<F64> {
-  negative_zero = precision.pattern(-0.0)
-  patterns.map(pattern => {
-    value = precision.value(pattern)
-    if value.is_finite() & (pattern != negative_zero) { value } else { F64.nan() }
-  })
-}
-
-// Returns the median of the places that a few of the floats need.
-fn guess_places(values: [F64], precision: Precision) -> Places {
-  var guesses = List<Places>()
-  for at in 0..values.size by values.size / 5 + 1 {
-    if values[at].abs() > 0.0 { guesses.push(places_needed(values[at], precision)) }
-  }
-
-  guesses.sort()
-  guesses.get(guesses.size / 2) else 0
-}
-
-// Returns the fewest places at which the float is exact, or else has too many digits.
-fn places_needed(value: F64, precision: Precision) -> Places {
-  var low: Places = -max_places, high: Places = max_places
-  while low < high {
-    middle = low + (high - low) / 2
-    power = Power.new(middle)
-    digits = power.nearest_digits(value)
-    if is_short(digits) and precision.round(power.value(digits)) != value {
-      low = middle + 1
-    } else {
-      high = middle
-    }
-  }
-
-  low
-}
-
 type Best { scale: Scale?, size: Int }
-
-// How many floats are tried between looks at whether a scale can still win.
-pub const stride = 64
-
-// Most places lose at once, so the first look comes sooner.
-pub fn stride_end(seen: Count, count: Count) -> Count {
-  min(seen + if seen == 0 { stride / 4 } else { stride }, count)
-}
 
 // Tries a number of places, and returns a tally of the floats that it took to decide.
 fn Best.consider(edit self, values: [F64], precision: Precision, places: Places) -> Tally {
@@ -276,36 +204,3 @@ pub fn read(edit input: Cursor) -> Scale {
   base = Digits.of(Int.wrap(input.le64())) else fail Impossible {}
   Scale { places, base, width }
 }
-
-const powers_of_ten: [F64; max_places + 1] = [
-  1e0, 1e1, 1e2, 1e3, 1e4, 1e5, 1e6, 1e7, 1e8, 1e9, 1e10, 1e11, 1e12, 1e13, 1e14, 1e15, 1e16, 1e17,
-  1e18, 1e19, 1e20, 1e21, 1e22,
-]
-
-// A value is its digits times `multiplier` over `divisor`. One of those is 1, so it's rounded once.
-pub type Power { multiplier: F64, divisor: F64, reciprocal: F64 }
-
-pub fn Power.new(places: Places) -> Power {
-  (multiplier, divisor) = (powers_of_ten[max(-places, 0)], powers_of_ten[max(places, 0)])
-  Power { multiplier, divisor, reciprocal: divisor / multiplier }
-}
-
-pub inline fn Power.value(self, digits: F64) -> F64 { digits * @multiplier / @divisor }
-
-// The result only means anything if it's short.
-pub inline fn Power.nearest_digits(self, value: F64) -> F64 { (value * @reciprocal + bias) - bias }
-
-// Whether these digits are short, and give this float back.
-pub inline fn Power.gives(self, digits: F64, value: F64, precision: Precision) -> Bool {
-  is_short(digits) & (precision.round(@value(digits)) == value)
-}
-
-pub inline fn is_short(digits: F64) -> Bool { digits.abs() <= F64(max_digits) }
-
-// From 2^52 to 2^53 the F64s are just the integers, and their bit patterns count up with them. So
-// adding this rounds a number, and converts it without the instructions that AVX2 lacks. It works
-// from -2^50 to 3 * 2^50, which covers any base plus any code.
-const bias = F64((1 << 52) + (1 << 50))
-
-pub inline fn to_int(digits: F64) -> Int { Int.wrap((digits + bias).bits() -% bias.bits()) }
-pub inline fn to_float(digits: Int) -> F64 { F64.from_bits(bias.bits() +% u64.wrap(digits)) - bias }

@@ -6,10 +6,11 @@ must not panic
 part proofs/series
 
 import cursor { Cursor }
-import ./decimal { Digits, Places, Power, Sweep, is_short, max_digits, stride, to_float, to_int }
 import ./float { Precision }
 import ./layout { Count, Impossible, Shape, block_length }
 import ./packing
+import ./scaling { Digits, Places, Power, is_short, max_digits, to_float, to_int }
+import ./sweep { Sweep, stride, stride_end }
 
 // From the lowest Digits to the highest.
 const max_step = 2 * max_digits
@@ -105,7 +106,7 @@ pub fn Tally.advanced(self, values: [F64], precision: Precision, power: Power) -
 
   claim @seen < result.seen <= values.size
 
-  @plus(values[@seen..decimal.stride_end(@seen, values.size)], precision, power)
+  @plus(values[@seen..stride_end(@seen, values.size)], precision, power)
 }
 
 simd fn Tally.plus(self, values: [F64], precision: Precision, power: Power) -> Tally {
@@ -200,7 +201,7 @@ simd fn exact_digits(patterns: [u64], precision: Precision, places: Places) -> L
   claim result.size == patterns.size
 
   power = Power.new(places)
-  decimal.search_values(patterns, precision).map(value => {
+  scaling.search_values(patterns, precision).map(value => {
     digits = power.nearest_digits(value)
     if power.gives(digits, value, precision) { to_int(digits) } else { no_digits }
   })

@@ -6,10 +6,12 @@
 
 must not panic
 
-import ./decimal { Places, Power, Span, Sweep, max_places }
+import ./decimal
 import ./float { Precision }
 import ./layout { Count, Shape, block_length, exception_size }
+import ./scaling { Places, Power, max_places }
 import ./series { Tally }
+import ./sweep { Span, Sweep }
 
 // Returns the places at which a decimal body or a series might take under `limit` bytes, once one
 // of these fillers is taken out. It returns none if there are no such places.
