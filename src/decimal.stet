@@ -4,10 +4,10 @@ must not panic
 
 import cursor { Cursor }
 import ./float { Precision }
-import ./layout { Count, Impossible, Shape, block_length }
+import ./layout { Impossible }
 import ./packing
 import ./scaling { Digits, Places, Power, is_short, max_digits, to_float, to_int }
-import ./sweep { Sweep, stride_end }
+import ./sweep { Spread, Stride, Sweep }
 
 // This many bits hold the difference between any two Digits.
 const max_width = 51
@@ -20,119 +20,35 @@ type Width = Int where 0 <= it <= max_width
 pub data Scale { places: Places, base: Digits, width: Width }
 
 // Returns the scale that gives the smallest body, if that's under `limit` bytes.
-//
-// It starts from a guess and works outward, and stops in each direction once the floats that can
-// only be exceptions from there on would cost too much. So a bad guess costs time, but no bytes.
 pub fn search(sweep: Sweep, precision: Precision, limit: Int) -> Scale? {
   claim never panics
   claim terminates
 
-  Sweep { values, span, start } = sweep
-  var best = Best { scale: none, size: limit }
-  for places in start..=span.most {
-    tally = best.consider(values, precision, places)
-
-    // More places can only help a float whose digits were short.
-    if least_size(tally.seen - tally.short, precision) >= best.size { break }
-  }
-
-  for places in reverse span.fewest..start {
-    tally = best.consider(values, precision, places)
-
-    // Fewer places can only help a float whose digits were too long.
-    if least_size(tally.seen - tally.exact - tally.too_long, precision) >= best.size { break }
-  }
-
-  best.scale
+  (places, range) = try sweep.smallest(Range {}, precision, limit, :first_tried)
+  Scale { places, base: range.lowest, width: range.code_width() }
 }
 
-type Best { scale: Scale?, size: Int }
+// The lowest and the highest digits among the floats that convert.
+type Range { lowest: Digits = max_digits, highest: Digits = -max_digits }
 
-// Tries a number of places, and returns a tally of the floats that it took to decide.
-fn Best.consider(edit self, values: [F64], precision: Precision, places: Places) -> Tally {
-  require values.size <= block_length
+fn Range.code_width(self) -> Width { max(@highest - @lowest, 0).bit_width() }
 
-  power = Power.new(places)
-  var tally = Tally {}
-  while tally.seen < values.size {
-    decreases values.size - tally.seen
+Range is Spread {
+  parameter_size = parameter_size
+  fn width(self) -> packing.Width { @code_width() }
 
-    end = stride_end(tally.seen, values.size)
-    tally = tally.plus(values[tally.seen..end], precision, power)
-    if tally.body_size(values.size, precision) >= @size { return tally }
+  simd fn add(edit self, stride: Stride) {
+    if stride.exact_count == 0 { return }
+
+    var lowest = @lowest, highest = @highest
+    for digits in stride.digits {
+      is_exact = (-max_digits <= digits) & (digits <= max_digits)
+      lowest = min(lowest, if is_exact { digits } else { max_digits })
+      highest = max(highest, if is_exact { digits } else { -max_digits })
+    }
+
+    self = Range { lowest, highest }
   }
-
-  if tally.exact > 0 {
-    @scale = Scale { places, base: tally.lowest, width: tally.width() }
-    @size = tally.body_size(values.size, precision)
-  }
-
-  tally
-}
-
-// What became of some floats at one number of places.
-type Tally {
-  seen: Count = 0,
-  short: Count = 0,             // Those with few enough digits.
-  too_long: Count = 0,          // The others, apart from the NaNs.
-  exact: Count = 0,             // Those whose digits gave them back.
-  lowest: Digits = max_digits,  // Of the exact ones.
-  highest: Digits = -max_digits,
-} where exact <= short and short + too_long <= seen
-
-simd fn Tally.plus(self, values: [F64], precision: Precision, power: Power) -> Tally {
-  require @seen + values.size <= block_length
-
-  claim result.seen == @seen + values.size
-
-  // Each precision gets a loop of its own, so that neither tests it for every float.
-  match precision {
-    :single => @plus_each(values, :single, power)
-    :double => @plus_each(values, :double, power)
-  }
-}
-
-inline fn Tally.plus_each(self, values: [F64], precision: Precision, power: Power) -> Tally {
-  require @seen + values.size <= block_length
-
-  limit = F64(max_digits)
-  var lowest = limit, highest = -limit, exact = 0, short = 0, too_long = 0
-  for value in values {
-    digits = power.nearest_digits(value)
-    is_exact = power.gives(digits, value, precision)
-    lowest = min(lowest, if is_exact { digits } else { limit })
-    highest = max(highest, if is_exact { digits } else { -limit })
-    exact += Int(is_exact)
-    short += Int(is_short(digits))
-    too_long += Int(digits.abs() > limit)
-  }
-
-  Tally {
-    seen: @seen + values.size,
-    short: @short + short,
-    too_long: @too_long + too_long,
-    exact: @exact + exact,
-    lowest: min(@lowest, Int(lowest)),
-    highest: max(@highest, Int(highest)),
-  }
-}
-
-fn Tally.width(self) -> Width { max(@highest - @lowest, 0).bit_width() }
-
-// Returns the size of a body of `count` floats, if those still to come cost nothing more.
-fn Tally.body_size(self, count: Count, precision: Precision) -> Int {
-  Shape {
-    precision,
-    count,
-    parameter_size,
-    width: @width(),
-    exception_count: @seen - @exact,
-  }.size()
-}
-
-// Returns the least that a body with this many exceptions can take.
-pub fn least_size(exception_count: Count, precision: Precision) -> Int {
-  Shape { precision, count: 0, parameter_size, width: 0, exception_count }.size()
 }
 
 // Returns the largest code that fits the width, and doesn't give a 16th digit.

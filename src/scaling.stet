@@ -18,6 +18,9 @@ pub type Places = Int where -max_places <= it <= max_places
 
 pub type Digits = Int where -max_digits <= it <= max_digits
 
+// Stands for a float that doesn't convert.
+pub const no_digits = Int.max_value()
+
 // Returns the floats, with a NaN for each that no digits can give: -0.0 and those that aren't
 // finite. The search can then compare floats, which is faster than comparing their bits.
 pub simd fn search_values(patterns: [u64], precision: Precision) -> List<F64> {

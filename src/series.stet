@@ -7,10 +7,10 @@ part proofs/series
 
 import cursor { Cursor }
 import ./float { Precision }
-import ./layout { Count, Impossible, Shape, block_length }
+import ./layout { Impossible, block_length }
 import ./packing
-import ./scaling { Digits, Places, Power, is_short, max_digits, to_float, to_int }
-import ./sweep { Sweep, stride, stride_end }
+import ./scaling { Digits, Places, Power, max_digits, no_digits, to_float, to_int }
+import ./sweep { Spread, Stride, Sweep }
 
 // From the lowest Digits to the highest.
 const max_step = 2 * max_digits
@@ -28,157 +28,49 @@ pub type Width = Int where 0 <= it <= max_width
 pub data Series { places: Places, base: Digits, least_step: Step, width: Width }
 
 // Returns the places that give the smallest body, if that's under `limit` bytes. The fewest win a
-// tie. Like the decimal search, it works outward from a guess.
+// tie.
 pub fn search(sweep: Sweep, precision: Precision, limit: Int) -> Places? {
   claim never panics
   claim terminates
 
-  Sweep { values, span, start } = sweep
-  var best = Best { places: none, size: limit }
-  for places in start..=span.most {
-    tally = best.consider(values, precision, places)
-
-    // More places can only help a float whose digits were short.
-    if best.rules_out(tally.seen - tally.short, precision, places) { break }
-  }
-
-  for places in reverse span.fewest..start {
-    tally = best.consider(values, precision, places)
-
-    // Fewer places can only help a float whose digits were too long.
-    if best.rules_out(tally.seen - tally.exact - tally.too_long, precision, places) { break }
-  }
-
-  best.places
+  (places, _) = try sweep.smallest(Steps {}, precision, limit, :fewest_places)
+  places
 }
 
-type Best { places: Places?, size: Int }
-
-fn Best.loses_to(self, size: Int, places: Places) -> Bool {
-  size < @size or (size == @size and @places is some(best) and places < best)
+// The least and the greatest step between some digits.
+pub data Steps {
+  latest: Digits? = none,  // The digits that the next step is from, if there are any.
+  least: Step = max_step,
+  greatest: Step = -max_step,
 }
 
-// Whether this many exceptions are enough to lose.
-fn Best.rules_out(self, exception_count: Count, precision: Precision, places: Places) -> Bool {
-  least = Shape { precision, count: 0, parameter_size, width: 0, exception_count }
-  not @loses_to(least.size(), places)
+pub inline fn Steps.step_to(edit self, digits: Digits) {
+  if @latest is some(before) { @include(digits - before) }
+  @latest = digits
 }
 
-// Tries a number of places, and returns a tally of the floats that it took to decide.
-fn Best.consider(edit self, values: [F64], precision: Precision, places: Places) -> Tally {
-  require values.size <= block_length
+// An exception counts as a step of zero.
+pub inline fn Steps.add_exception(edit self) { @include(0) }
 
-  power = Power.new(places)
-  var tally = Tally {}
-  while tally.seen < values.size {
-    decreases values.size - tally.seen
-
-    tally = tally.advanced(values, precision, power)
-    if not @loses_to(tally.body_size(values.size, precision), places) { return tally }
-  }
-
-  if tally.exact > 0 {
-    self = Best { places, size: tally.body_size(values.size, precision) }
-  }
-
-  tally
+inline fn Steps.include(edit self, step: Step) {
+  (@least, @greatest) = (min(@least, step), max(@greatest, step))
 }
 
-// Stands for a float that may or may not be in the series, so no step is taken to it or over it.
-// `search_values` never gives it.
-pub const unknown = F64.infinity()
+pub Steps is Spread {
+  parameter_size = parameter_size
+  fn width(self) -> packing.Width { max(@greatest - @least, 0).bit_width() }
 
-// What became of some floats at one number of places.
-pub data Tally {
-  seen: Count = 0,
-  short: Count = 0,        // Those with few enough digits.
-  too_long: Count = 0,     // The others, apart from the NaNs.
-  exact: Count = 0,        // Those whose digits gave them back.
-  skipped: Count = 0,      // Those that are `unknown`, which are also too long.
-  latest: Digits? = none,  // The digits of the last exact one, if there's been one.
-  least_step: Step = max_step,
-  greatest_step: Step = -max_step,
-} where exact <= short and skipped <= too_long and short + too_long <= seen
+  fn add(edit self, stride: Stride) {
+    if stride.exact_count < stride.digits.size { @add_exception() }
+    if stride.exact_count == 0 { return }
 
-// Returns the tally after one more stride.
-pub fn Tally.advanced(self, values: [F64], precision: Precision, power: Power) -> Tally {
-  require @seen < values.size <= block_length
-
-  claim @seen < result.seen <= values.size
-
-  @plus(values[@seen..stride_end(@seen, values.size)], precision, power)
-}
-
-simd fn Tally.plus(self, values: [F64], precision: Precision, power: Power) -> Tally {
-  require values.size <= stride, @seen + values.size <= block_length
-
-  claim result.seen == @seen + values.size
-
-  // Each precision gets a loop of its own, so that neither tests it for every float.
-  match precision {
-    :single => @plus_each(values, :single, power)
-    :double => @plus_each(values, :double, power)
-  }
-}
-
-inline fn Tally.plus_each(self, values: [F64], precision: Precision, power: Power) -> Tally {
-  require values.size <= stride, @seen + values.size <= block_length
-
-  var row = [0; stride], exact = 0, short = 0, too_long = 0, skipped = 0
-  for at, value in values {
-    digits = power.nearest_digits(value)
-    is_exact = power.gives(digits, value, precision)
-    row[at] = if is_exact { to_int(digits) } else { no_digits }
-    exact += Int(is_exact)
-    short += Int(is_short(digits))
-    too_long += Int((digits.abs() > F64(max_digits)) | (value == unknown))
-    skipped += Int(value == unknown)
-  }
-
-  var latest = @latest, least = @least_step, greatest = @greatest_step
-
-  // An exception counts as a step of zero.
-  if exact + skipped < values.size { (least, greatest) = (min(least, 0), max(greatest, 0)) }
-  if exact + skipped > 0 {
-    for at, found in row[..values.size] {
-      digits = Digits.of(found) else {
-        if values[at] == unknown { latest = none }
-        continue
-      }
-
-      if latest is some(before) {
-        (least, greatest) = (min(least, digits - before), max(greatest, digits - before))
-      }
-
-      latest = digits
+    var steps = self  // A local stays in registers.
+    for found in stride.digits {
+      if Digits.of(found) is some(digits) { steps.step_to(digits) }
     }
+
+    self = steps
   }
-
-  Tally {
-    seen: @seen + values.size,
-    short: @short + short,
-    too_long: @too_long + too_long,
-    exact: @exact + exact,
-    skipped: @skipped + skipped,
-    latest,
-    least_step: least,
-    greatest_step: greatest,
-  }
-}
-
-pub fn Tally.exception_count(self) -> Count { @seen - @exact - @skipped }
-
-pub fn Tally.width(self) -> Width { max(@greatest_step - @least_step, 0).bit_width() }
-
-// Returns the size of a body of `count` floats, if those still to come cost nothing more.
-fn Tally.body_size(self, count: Count, precision: Precision) -> Int {
-  Shape {
-    precision,
-    count,
-    parameter_size,
-    width: @width(),
-    exception_count: @exception_count(),
-  }.size()
 }
 
 // Proposes the narrowest series with these places, and a code for each float. It's for the caller
@@ -193,9 +85,6 @@ pub fn propose(patterns: [u64], precision: Precision, places: Places) -> (Series
   carry(edit all)
   through(all, places)
 }
-
-// Stands for a float that doesn't convert.
-const no_digits = Int.max_value()
 
 simd fn exact_digits(patterns: [u64], precision: Precision, places: Places) -> List<Int> {
   claim result.size == patterns.size
