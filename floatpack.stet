@@ -8,7 +8,8 @@ pub module
 must not panic
 
 part src/array/header, src/array/reader, src/array/specs, src/array/stored, src/array/wording
-part src/array/writer, src/proofs/append, src/proofs/stream
+part src/array/writer
+part src/proofs/append, src/proofs/stream, src/proofs/version
 
 import cursor { Cursor }
 import leb128
@@ -160,7 +161,7 @@ pub fn append<T: Value>(bytes: [u8], values: [T]) -> Compressed fails Error {
   if values.is_empty() { return Compressed { bytes, report } }
 
   header_size = bytes.size - input.remaining()
-  proof same_header(bytes, header, header_size)
+  proof only_one_header(bytes, header, header_size)
   proof count_fits(bytes, report, header.count)
   (full, leftover) = take_apart(bytes, header, header_size, report)
   longer = write_array(full, leftover, values)
@@ -304,7 +305,7 @@ pub fn inspect(bytes: [u8]) -> Report fails Error {
   for index in 0..block_count(header.count) {
     invariant seen.size == index + 1 and seen[0] == header_size and 0 <= seen[index] <= bytes.size
     invariant input.rest == bytes[seen[index]..]
-    invariant has_reports(bytes, blocks, header, seen)
+    invariant has_reports(bytes, blocks, header.precision, header.count, seen)
     invariant has_version(bytes, header.version, seen)
     invariant every report: Report {
       every count: Size {

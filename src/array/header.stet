@@ -15,6 +15,19 @@ data Header { version: Version, precision: Precision, count: Size }
 
 fn block_count(float_count: Size) -> Size { float_count.ceil_div(block_length) }
 
+fn Header.write(self, edit out: List<u8>) {
+  out.extend(signature)
+  out.extend([@version, u8(@precision.size())])
+  leb128.put(edit out, u64(@count))
+}
+
+// Changes the version in the header that these bytes start with.
+fn set_version(edit bytes: [u8], version: Version) {
+  require bytes.size > signature.size
+
+  bytes[signature.size] = version
+}
+
 // For claims, which can't make a call that edits its argument.
 fn header_of(bytes: [u8]) -> Header fails Error {
   var input = cursor.new(bytes)

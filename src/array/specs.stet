@@ -120,20 +120,21 @@ pub spec fn Report.describes(self, bytes: [u8], count: Size, starts: [Int]) -> B
 pub spec fn Report.describes_start(self, bytes: [u8], count: Size, starts: [Int]) -> Bool {
   starts.size == count.ceil_div(block_length) + 1
     and has_header(bytes, @precision, count, starts[0])
-    and has_reports(
-      bytes,
-      @blocks,
-      Header { version: bytes[2], precision: @precision, count },
-      starts,
-    )
+    and has_reports(bytes, @blocks, @precision, count, starts)
     and has_version(bytes, bytes[2], starts)
 }
 
-spec fn has_reports(bytes: [u8], blocks: [BlockReport], header: Header, starts: [Int]) -> Bool {
+spec fn has_reports(
+  bytes: [u8],
+  blocks: [BlockReport],
+  precision: Precision,
+  count: Int,
+  starts: [Int],
+) -> Bool {
   starts.size == blocks.size + 1 and every i in 0..blocks.size {
     0 <= starts[i] <= starts[i + 1] <= bytes.size
-      and blocks[i].count == min(header.count - i * block_length, block_length)
-      and blocks[i].describes(bytes[starts[i]..starts[i + 1]], header.precision)
+      and blocks[i].count == min(count - i * block_length, block_length)
+      and blocks[i].describes(bytes[starts[i]..starts[i + 1]], precision)
   }
 }
 

@@ -22,68 +22,91 @@ fn write_array<T: Value>(full: [StoredBlock], leftover: Leftover, values: [T]) -
       + 3 * added.size.ceil_div(block_length)
 
   count = leftover.size + values.size
-  var bytes: List<u8> = signature, blocks = List<BlockReport>(), version: Version = 1
-  bytes.extend([version, u8(T.precision.size())])
-  leb128.put(edit bytes, u64(full.size * block_length + count))
+  total = full.size * block_length + count
+  var draft = Draft.new(T.precision, total)
 
-  spec header = Header {
-    version: 1,
-    precision: T.precision,
-    count: full.size * block_length + count,
-  }
-
-  spec header_size = bytes.size
+  spec header_size = draft.bytes.size
   spec var starts: List<Int> = [header_size]
   for done, stored in full {
-    invariant starts.size == done + 1 and starts[0] == header_size and starts[done] == bytes.size
-    invariant has_header(bytes, T.precision, header.count, header_size)
-    invariant has_copies(bytes, full[..done], starts)
-    invariant has_version(bytes, version, starts)
-      and (version == 1) == has_version(bytes, 1, starts)
-    invariant has_reports(bytes, blocks, header, starts)
-    invariant blocks.sum(each => each.count) == done * block_length
-    invariant bytes.size == header_size + blocks.sum(each => each.size)
-    invariant bytes.size == header_size + full[..done].sum(each => each.bytes.size)
+    invariant starts.size == done + 1 and starts[0] == header_size
+    invariant draft.is_laid_out(T.precision, total, starts)
+    invariant has_copies(draft.bytes, full[..done], starts)
+    invariant draft.blocks.sum(each => each.count) == done * block_length
+    invariant draft.bytes.size == header_size + full[..done].sum(each => each.bytes.size)
 
-    version = max(version, version_for(stored.bytes[0]))
-    bytes.extend(stored.bytes)
-    blocks.push(stored.report)
-    spec starts = starts + [bytes.size]
+    draft.carry_over(stored)
+    spec starts = starts + [draft.bytes.size]
   }
 
-  spec carried_end = bytes.size
+  spec carried_end = draft.bytes.size
   spec var new_starts: List<Int> = [carried_end]
   for index in 0..block_count(count) {
     invariant starts.size == full.size + index + 1 and starts[0] == header_size
-    invariant starts[full.size + index] == bytes.size
     invariant new_starts == starts[full.size..]
-    invariant has_header(bytes, T.precision, header.count, header_size)
-    invariant has_copies(bytes, full, starts)
-    invariant has_blocks(bytes, added, T.precision, new_starts)
-    invariant has_best_blocks(bytes, added, T.precision, new_starts)
-    invariant has_version(bytes, version, starts)
-      and (version == 1) == has_version(bytes, 1, starts)
-    invariant has_reports(bytes, blocks, header, starts)
-    invariant blocks.sum(each => each.count)
+    invariant draft.is_laid_out(T.precision, total, starts)
+    invariant has_copies(draft.bytes, full, starts)
+    invariant has_blocks(draft.bytes, added, T.precision, new_starts)
+    invariant has_best_blocks(draft.bytes, added, T.precision, new_starts)
+    invariant draft.blocks.sum(each => each.count)
       == full.size * block_length + floats_before(index, count)
-    invariant bytes.size == header_size + blocks.sum(each => each.size)
-    invariant bytes.size
+    invariant draft.bytes.size
       <= carried_end + floats_before(index, count) * T.precision.size() + 3 * index
 
-    chosen = block.smallest(patterns_for(index, leftover, values), T.precision)
-    version = max(version, version_for(chosen.first_byte()))
-    chosen.write(edit bytes)
-    blocks.push(describe(chosen))
-    spec starts = starts + [bytes.size]
-    spec new_starts = new_starts + [bytes.size]
+    draft.add(block.smallest(patterns_for(index, leftover, values), T.precision))
+    spec starts = starts + [draft.bytes.size]
+    spec new_starts = new_starts + [draft.bytes.size]
   }
 
-  // Only bytes that need a later version are kept from the releases before it.
-  spec unmarked = bytes
-  bytes[2] = version
-  array = Compressed { bytes, report: Report { precision: T.precision, blocks } }
-  proof same_array(unmarked, array, full, added, starts)
+  spec unfinished = draft.bytes
+  array = draft.finish(T.precision)
+  proof version_keeps_array(unfinished, array, full, added, starts)
   array
+}
+
+// An array that's being written. `version` is the first that has all of its blocks so far, so that
+// an earlier release only refuses the bytes that it can't read.
+type Draft { bytes: List<u8>, blocks: List<BlockReport>, version: Version } where bytes.size > 4
+
+// The version isn't known until the last block has been searched. So the header says 1 until
+// `finish` sets it, which saves copying all the blocks in behind a header that's written last.
+fn Draft.new(precision: Precision, count: Int) -> Draft {
+  // A Size would be a guard in `write_array`. See StoredBlock.
+  proved require 0 <= count <= 1 << 56
+
+  var bytes = List<u8>()
+  Header { version: 1, precision, count }.write(edit bytes)
+  Draft { bytes, blocks: [], version: 1 }
+}
+
+fn Draft.carry_over(edit self, stored: StoredBlock) {
+  @version = max(@version, version_for(stored.bytes[0]))
+  @bytes.extend(stored.bytes)
+  @blocks.push(stored.report)
+}
+
+fn Draft.add(edit self, chosen: Block) {
+  proved require chosen.count() > 0
+
+  @version = max(@version, version_for(chosen.first_byte()))
+  chosen.write(edit @bytes)
+  @blocks.push(describe(chosen))
+}
+
+fn Draft.finish(take self, precision: Precision) -> Compressed {
+  var bytes = take @bytes
+  set_version(edit bytes, @version)
+  Compressed { bytes, report: Report { precision, blocks: take @blocks } }
+}
+
+// Whether the draft has a header for `count` floats, and then the blocks that it reports. `starts`
+// has each one's offset, and then their end.
+spec fn Draft.is_laid_out(self, precision: Precision, count: Int, starts: [Int]) -> Bool {
+  has_reports(@bytes, @blocks, precision, count, starts)
+    and has_header(@bytes, precision, count, starts[0])
+    and starts[@blocks.size] == @bytes.size
+    and @bytes.size == starts[0] + @blocks.sum(each => each.size)
+    and has_version(@bytes, @version, starts)
+    and (@version == 1) == has_version(@bytes, 1, starts)
 }
 
 // This is a type for the same reason as StoredBlock's rule is.

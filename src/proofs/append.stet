@@ -1,7 +1,7 @@
 part of floatpack
 
 // Some bytes can only start with one header.
-proof fn same_header(bytes: [u8], header: Header, size: Size) {
+proof fn only_one_header(bytes: [u8], header: Header, size: Size) {
   require has_header(bytes, header.precision, header.count, size)
 
   claim every precision: Precision {
