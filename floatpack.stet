@@ -2,6 +2,9 @@
 //
 // The floats can be F64s or F32s, or their bit patterns as u64s or u32s. Use the patterns if a
 // NaN's sign or payload matters, since F64 and F32 have only one NaN.
+//
+// This file has the public types and the four calls, with what each claims. The claims' terms are
+// in src/array/specs.stet. `stet doc floatpack.stet` lists the calls without their claims.
 
 pub module
 

@@ -109,7 +109,7 @@ spec fn Draft.is_laid_out(self, precision: Precision, count: Int, starts: [Int])
     and (@version == 1) == has_version(@bytes, 1, starts)
 }
 
-// This is a type for the same reason as StoredBlock's rule is.
+// `write_array` has a guard that needs this limit, so it's in a type. See StoredBlock.
 type BlockPatterns = List<u64> where it.size <= block_length
 
 // Returns one block's share of the leftover patterns and the values that follow them.
