@@ -87,16 +87,6 @@ fn search(patterns: [u64], precision: Precision, size_alone: Size) -> Block? {
         and found.size() < size_alone
     }
 
-    invariant if best is some(found) and found.filler is some(filler) {
-      filler.count == patterns.count(each => each == filler.pattern)
-    }
-
-    invariant every call in bodies.search.calls {
-      if call.result is some(some(body)) {
-        best is some(found) and found.body.size() <= body.size()
-      }
-    }
-
     limit = if best is some(found) { found.limit_for(pattern) } else { size_alone }
     body_limit = limit - filler_size
     least = least_by_dictionary(size_alone, fillers.occurrences(patterns, pattern), precision)

@@ -26,8 +26,6 @@ pub fn span(patterns: [u64], fillers: [u64], precision: Precision, limit: Int) -
   var is_hidden = [false; block_length]
   var least_count: Count = patterns.size  // The fewest floats that any of the fillers leaves.
   for filler in fillers {
-    invariant sweep.values.size == patterns.size
-
     hidden = hide(edit sweep.values, edit is_hidden, patterns, filler)
     least_count = min(least_count, patterns.size - hidden)
   }

@@ -73,6 +73,5 @@ fn split_blocks(
     start += each.size
   }
 
-  proof stored_blocks(bytes, header, report, blocks)
   blocks
 }

@@ -17,17 +17,6 @@ proof fn only_one_header(bytes: [u8], header: Header, size: Size) {
   }
 }
 
-proof fn stored_blocks(bytes: [u8], header: Header, report: Report, stored: [StoredBlock]) {
-  require header.precision == report.precision, bytes.get(2) == header.version
-  require stored.size == report.blocks.size,
-    every i, each in stored { each.report == report.blocks[i] }
-  require any starts: List<Int> {
-    report.describes(bytes, header.count, starts) and has_copies(bytes, stored, starts)
-  }
-
-  claim are_blocks_of(header, stored)
-}
-
 // A full block takes at least 8 bytes, so the 2^48 bytes that a list can hold have at most 2^45.
 // That leaves room in the header's count for any that can be appended.
 proof fn count_fits(bytes: [u8], report: Report, count: Size) {

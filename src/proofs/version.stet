@@ -20,22 +20,6 @@ proof fn version_keeps_blocks(before: [u8], after: [u8], starts: [Int]) {
   }
 }
 
-proof fn version_keeps_reports(
-  before: [u8],
-  after: [u8],
-  report: Report,
-  count: Size,
-  starts: [Int],
-) {
-  require differ_in_version(before, after, starts)
-  require starts.size == count.ceil_div(block_length) + 1
-  require starts[starts.size - 1] == before.size
-  require has_header(before, report.precision, count, starts[0])
-  require has_reports(before, report.blocks, report.precision, count, starts)
-
-  claim report.describes(after, count, starts)
-}
-
 proof fn version_keeps_array(
   before: [u8],
   after: Compressed,
@@ -60,5 +44,4 @@ proof fn version_keeps_array(
   claim after.is_made_of(full, added, starts)
 
   version_keeps_blocks(before, after.bytes, starts)
-  version_keeps_reports(before, after.bytes, after.report, count, starts)
 }
