@@ -74,6 +74,7 @@ fn Draft.new(precision: Precision, count: Int) -> Draft {
   proved require 0 <= count <= 1 << 56
 
   var bytes = List<u8>()
+  bytes.reserve(64)  // A short array then fits without growing the list.
   Header { version: 1, precision, count }.write(edit bytes)
   Draft { bytes, blocks: [], version: 1 }
 }
